@@ -1,0 +1,3 @@
+# showwork
+
+Records exact arithmetic over named quantities, and writes it out as steps that a reader can check by hand.
