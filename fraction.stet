@@ -1,0 +1,97 @@
+// Exact fractions of any size.
+
+import big { Integer }
+
+// A number with no rounding error. It's kept in lowest terms, so `==` compares values.
+pub type Fraction { pub readonly numerator: Integer, pub readonly denominator: Integer }
+  claim @denominator.value() > 0
+
+Fraction is Equal
+
+// Prints as "-7/2", or as "3" for a whole number.
+pub Fraction is Shown {
+  fn text(self) -> Text {
+    if @denominator.to_int() == 1 { "{@numerator}" } else { "{@numerator}/{@denominator}" }
+  }
+}
+
+// What the claims measure a Fraction against: school arithmetic, with nothing canceled. A bottom of
+// 0 stands for a division by zero, and equals nothing.
+internal spec data Ratio { top: Int, bottom: Int }
+
+internal spec fn Fraction.ratio(self) -> Ratio {
+  Ratio { top: @numerator.value(), bottom: @denominator.value() }
+}
+
+internal spec fn Ratio.equals(self, other: Ratio) -> Bool {
+  @bottom != 0 and other.bottom != 0 and @top * other.bottom == other.top * @bottom
+}
+
+internal spec fn Fraction.is_below(self, other: Fraction) -> Bool {
+  @numerator.value() * other.denominator.value() < other.numerator.value() * @denominator.value()
+}
+
+internal table Operator | symbol: Str {
+  plus                  | "+"
+  minus                 | "-"
+  times                 | "×"
+  divided_by            | "÷"
+}
+
+internal spec fn Ratio.combined(self, operator: Operator, other: Ratio) -> Ratio {
+  bottom = @bottom * other.bottom
+  match operator {
+    :plus => Ratio { top: @top * other.bottom + other.top * @bottom, bottom }
+    :minus => Ratio { top: @top * other.bottom - other.top * @bottom, bottom }
+    :times => Ratio { top: @top * other.top, bottom }
+    :divided_by => Ratio {
+      top: @top * other.bottom,
+      bottom: if other.bottom == 0 { 0 } else { @bottom * other.top },
+    }
+  }
+}
+
+// Returns `top / bottom` in lowest terms.
+internal fn Fraction.of(top: Integer, bottom: Integer) -> Fraction {
+  proved require bottom.value() != 0
+  claim result.ratio().equals(Ratio { top: top.value(), bottom: bottom.value() })
+
+  common = top.magnitude.gcd(bottom.magnitude).to_integer()
+  divisor = if bottom.negative { common.neg() } else { common }
+  Fraction { numerator: exact_quotient(top, divisor), denominator: exact_quotient(bottom, divisor) }
+}
+
+// The library's gcd isn't proved, so the remainder is checked.
+fn exact_quotient(dividend: Integer, divisor: Integer) -> Integer {
+  claim divisor.value() != 0 and result.value() * divisor.value() == dividend.value()
+
+  division = dividend.div_rem_floor(divisor) else panic("a common divisor isn't 0")
+  if not division.remainder.is_zero() { panic("a common divisor leaves no remainder") }
+  division.quotient
+}
+
+// Returns none for a division by zero.
+internal fn Fraction.apply(self, operator: Operator, other: Fraction) -> Fraction? {
+  claim (result is none) == (operator == :divided_by and other.numerator.value() == 0)
+  claim if result is some(value) {
+    value.ratio().equals(@ratio().combined(operator, other.ratio()))
+  }
+
+  a = @numerator
+  b = @denominator
+  c = other.numerator
+  d = other.denominator
+  match operator {
+    :plus => Fraction.of(a.mul(d).add(c.mul(b)), b.mul(d))
+    :minus => Fraction.of(a.mul(d).sub(c.mul(b)), b.mul(d))
+    :times => Fraction.of(a.mul(c), b.mul(d))
+    :divided_by => if c.is_zero() { none } else { Fraction.of(a.mul(d), b.mul(c)) }
+  }
+}
+
+// Returns -1, 0 or 1 as this number is less than, equal to or greater than `other`.
+pub fn Fraction.compare(self, other: Fraction) -> Int {
+  claim result == if @is_below(other) { -1 } else if other.is_below(self) { 1 } else { 0 }
+
+  @numerator.mul(other.denominator).compare(other.numerator.mul(@denominator))
+}
