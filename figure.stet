@@ -1,0 +1,64 @@
+// Decimal numbers as a reader sees them, where 18.40 and 18.4 are different figures.
+
+import big { Integer }
+import decimal
+import ./fraction { Fraction, Ratio }
+
+// `units` counts in the last place, so 18.40 has 1840 units and 2 places.
+internal data Figure { units: Integer, places: Size }
+
+internal spec fn Figure.ratio(self) -> Ratio {
+  Ratio { top: @units.value(), bottom: big.power(10, @places) }
+}
+
+// Whether this figure is `value`, rounded to the figure's places as `rounding` says.
+internal spec fn Figure.is_rounding_of(self, value: Fraction, rounding: Round) -> Bool {
+  scaled = value.numerator.value() * big.power(10, @places)
+  big.is_rounded_quotient(@units.value(), scaled, value.denominator.value(), rounding)
+}
+
+fn power_of_ten(places: Size) -> Integer {
+  claim result.value() == big.power(10, places)
+
+  Integer.from_int(10).pow(places)
+}
+
+// Reads a plain decimal, such as "-18.40". An exponent is refused, since a few bytes such as
+// "1e9999999999" would stand for more digits than memory holds.
+internal fn Figure.read(text: Str) -> Figure? {
+  if text.has('e') or text.has('E') { return none }
+  written = try decimal.split(text)
+  digits = written.digits()
+  magnitude = try big.Nat.parse_decimal(digits, digits.size)
+  units = Integer.from_sign_and_magnitude(written.is_negative, magnitude)
+  Figure { units, places: written.fraction.size }
+}
+
+internal fn Figure.of(value: Fraction, places: Size, rounding: Round = :half_up) -> Figure {
+  claim result.places == places and result.is_rounding_of(value, rounding)
+
+  scaled = value.numerator.mul(power_of_ten(places))
+  units = scaled.div_rounded(value.denominator, rounding) else panic("a denominator isn't 0")
+  Figure { units, places }
+}
+
+internal fn Figure.value(self) -> Fraction {
+  claim result.ratio().equals(@ratio())
+
+  Fraction.of(@units, power_of_ten(@places))
+}
+
+internal fn Figure.is_exactly(self, value: Fraction) -> Bool {
+  claim result == @ratio().equals(value.ratio())
+
+  @units.mul(value.denominator).compare(value.numerator.mul(power_of_ten(@places))) == 0
+}
+
+pub Figure is Shown {
+  fn text(self) -> Text {
+    sign = if @units.negative { "-" } else { "" }
+    digits = @units.magnitude.decimal().pad_start(@places + 1, '0')
+    point = digits.size - @places
+    if @places == 0 { "{sign}{digits}" } else { "{sign}{digits[..point]}.{digits[point..]}" }
+  }
+}
