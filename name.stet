@@ -1,0 +1,31 @@
+// The names of quantities, which often come from data, such as a list of products.
+
+import unicode
+
+internal type Name { text: Text }
+
+// Returns none for a name that's blank, or that could forge a line or a sign in an explanation.
+// Spaces and accents are normalized, so that names which a reader can't tell apart are equal.
+internal fn Name.read(text: Str) -> Name? {
+  if text.chars.any(c => c.is_unsafe_to_print() or c is '=' | '≈') { return none }
+  words = unicode.words(text)
+  if words.is_empty() { none } else { Name { text: unicode.nfc(words.join(" ")) } }
+}
+
+// A name is quoted if a reader could take it for a number, or for a piece of a formula.
+pub Name is Shown {
+  fn text(self) -> Text {
+    starts_with_letter = @text.chars.first() is some(c) and unicode.is_letter(c)
+    if starts_with_letter and unicode.words(@text).all(is_plain_word) { return @text }
+    escaped = @text.replace("\\", "\\\\").replace("\"", "\\\"")
+    "\"{escaped}\""
+  }
+}
+
+// A word may have a hyphen inside it, as in "year-end", but one at its start looks like a minus.
+fn is_plain_word(word: Str) -> Bool {
+  not word.starts_with("-") and word.chars.all(c => {
+    is_accent = unicode.category(c) is :nonspacing_mark | :spacing_mark
+    unicode.is_letter(c) or unicode.is_digit(c) or is_accent or c is '-' | '_' | '.' | '\'' | '’'
+  })
+}

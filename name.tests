@@ -1,0 +1,23 @@
+fn shown(text: Str) -> Text? { "{try Name.read(text)}" }
+
+test "ordinary names print as they are" {
+  text = each("x", "tax rate", "year-end bonus", "month 12", "buyer's share", "Größe", "कीमत")
+  expect shown(text) == some(Text(text))
+}
+
+test "a name that looks like arithmetic is quoted" {
+  text = each("12", "2 × 4 lumber", "a - b", "a+b", "fee (net)", "a, capped at b", "-x")
+  expect shown(text) == "\"{text}\""
+}
+
+test "a name can't close its own quotes" { expect shown(`12" pipe\`) == `"12\" pipe\\"` }
+
+test "a name can't be blank, or forge a line or a sign" {
+  expect Name.read(each("", "  ", "a\nb", "a\u{1b}[2J", "a\u{202e}b", "a = 5", "a≈5")) is none
+}
+
+test "names that look the same are the same" {
+  expect Name.read(" net \u{a0}pay ") == Name.read("net pay")
+  expect Name.read("cafe\u{301}") == Name.read("café")
+  expect Name.read("R") != Name.read("r")
+}
