@@ -3,6 +3,118 @@
 
 pub module
 
-import ./fraction
+import big { Integer }
+import ./figure { Figure }
+import ./fraction { Operator }
+import ./name { Name }
+import ./node { Node, record }
 
 pub type Fraction = fraction.Fraction
+
+pub type Problem = not_a_number(Text) | bad_name(Text) | division_by_zero
+
+pub Problem is Shown {
+  fn text(self) -> Text {
+    match self {
+      :not_a_number(text) => "\"{text}\" isn't a plain decimal number, such as -18.40"
+      :bad_name(_) => "a name can't be blank, or have a control character, = or ≈"
+      :division_by_zero => "a quantity was divided by zero"
+    }
+  }
+}
+
+// An exact number that remembers how it was reached. It never changes, and is cheap to copy.
+pub type Quantity { node: Frozen<Node> }
+
+// Returns a given number, such as "-18.40", with a name.
+pub fn input(name: Str, number: Str) -> Quantity fails Problem { constant(number).named(name) }
+
+// Returns a number with no name, which formulas show as itself. To make it an input, call `named`.
+pub fn constant(number: Str) -> Quantity fails Problem {
+  from_figure(Figure.read(number) else fail Problem.not_a_number(number))
+}
+
+// Returns a constant.
+pub fn from_int(number: Int) -> Quantity {
+  from_figure(Figure { units: Integer.from_int(number), places: 0 })
+}
+
+// Returns a constant that's shown with all of its type's places.
+pub fn from_decimal<D: Decimal>(number: D) -> Quantity {
+  from_figure(Figure { units: Integer.from_int(number.units), places: D.places })
+}
+
+fn from_figure(number: Figure) -> Quantity {
+  Quantity { node: record(:constant, [], number.value()) }
+}
+
+// Returns the same number with a name.
+pub fn Quantity.named(self, text: Str) -> Quantity fails Problem {
+  claim if succeeds { result.value() == @value() }
+
+  label = Name.read(text) else fail Problem.bad_name(text)
+  if @node.kind is :constant {
+    Quantity { node: record(:input(label), [], @value()) }
+  } else {
+    Quantity { node: record(:named(label), [@node], @value()) }
+  }
+}
+
+pub fn Quantity.plus(self, other: Quantity) -> Quantity {
+  claim result.is_result_of(self, :plus, other)
+
+  @apply(:plus, other) else never
+}
+
+pub fn Quantity.minus(self, other: Quantity) -> Quantity {
+  claim result.is_result_of(self, :minus, other)
+
+  @apply(:minus, other) else never
+}
+
+pub fn Quantity.times(self, other: Quantity) -> Quantity {
+  claim result.is_result_of(self, :times, other)
+
+  @apply(:times, other) else never
+}
+
+pub fn Quantity.divided_by(self, other: Quantity) -> Quantity fails Problem {
+  claim fails == (other.value().numerator.value() == 0)
+  claim if succeeds { result.is_result_of(self, :divided_by, other) }
+
+  @apply(:divided_by, other) else fail Problem.division_by_zero
+}
+
+fn Quantity.apply(self, operator: Operator, other: Quantity) -> Quantity? {
+  value = try @node.exact.apply(operator, other.node.exact)
+  Quantity { node: record(:arithmetic(operator), [@node, other.node], value) }
+}
+
+spec fn Quantity.is_result_of(self, left: Quantity, operator: Operator, right: Quantity) -> Bool {
+  @node.exact.ratio().equals(left.node.exact.ratio().combined(operator, right.node.exact.ratio()))
+}
+
+// Returns the total of the terms, which is 0 if there are none.
+pub fn sum(terms: [Quantity]) -> Quantity {
+  var total = from_int(0)
+  for term in terms { total = total.plus(term) }
+  total
+}
+
+// Returns the product of the factors, which is 1 if there are none.
+pub fn product(factors: [Quantity]) -> Quantity {
+  var total = from_int(1)
+  for factor in factors { total = total.times(factor) }
+  total
+}
+
+// Returns the exact answer.
+pub fn Quantity.value(self) -> Fraction { @node.exact }
+
+// Returns the answer as a Decimal, or none if it's too large or has more places than the type does.
+// It's never rounded here, where the explanation wouldn't show it.
+pub fn Quantity.to_decimal<D: Decimal>(self) -> D? {
+  number = Figure.of(@node.exact, D.places)
+  if not number.is_exactly(@node.exact) { return none }
+  D.units(try number.units.to_int())
+}

@@ -1,0 +1,30 @@
+import showwork { constant, from_decimal, from_int, input, product, sum }
+
+type Usd = Decimal(2)
+
+test "nothing is lost along the way" {
+  expect input("a", "0.1").plus(input("b", "0.2")).value() == constant("0.3").value()
+  third = from_int(1).divided_by(from_int(3)).named("third")
+  expect "{third.value()}" == "1/3"
+  expect "{third.times(from_int(3)).minus(from_int(1)).value()}" == "0"
+}
+
+test "a sum or a product takes any number of quantities" {
+  numbers = [constant("1.5"), from_int(-2), from_int(4)]
+  expect "{sum(numbers).value()} {product(numbers).value()}" == "7/2 -12"
+  expect "{sum([]).value()} {product([]).value()}" == "0 1"
+}
+
+test "a Decimal comes back as it went in" (cents: Int) {
+  expect from_decimal(Usd.units(cents)).to_decimal<Usd>() == Usd.units(cents)
+}
+
+test "an answer that a Decimal can't hold isn't rounded to fit" {
+  expect constant(each("0.005", "100000000000000000000")).to_decimal<Usd>() is none
+}
+
+test "bad input is refused" {
+  expect input("price", "1,50") fails :not_a_number("1,50")
+  expect input("a = b", "1") fails :bad_name("a = b")
+  expect from_int(1).divided_by(constant("0.00")) fails :division_by_zero
+}
