@@ -6,6 +6,7 @@ pub module
 import big { Integer }
 import ./figure { Figure }
 import ./fraction { Operator }
+import ./limit { Limit }
 import ./name { Name }
 import ./node { Node, record }
 
@@ -106,6 +107,35 @@ pub fn product(factors: [Quantity]) -> Quantity {
   var total = from_int(1)
   for factor in factors { total = total.times(factor) }
   total
+}
+
+// Returns the lesser of this amount and the cap.
+pub fn Quantity.at_most(self, cap: Quantity) -> Quantity {
+  claim not cap.value().is_below(result.value()) and not @value().is_below(result.value())
+  claim result.value() == @value() or result.value() == cap.value()
+
+  @limited(:cap, cap)
+}
+
+// Returns the greater of this amount and the minimum.
+pub fn Quantity.at_least(self, minimum: Quantity) -> Quantity {
+  claim not result.value().is_below(minimum.value()) and not result.value().is_below(@value())
+  claim result.value() == @value() or result.value() == minimum.value()
+
+  @limited(:minimum, minimum)
+}
+
+fn Quantity.limited(self, rule: Limit, bound: Quantity) -> Quantity {
+  value = if rule.applies(@node.exact, bound.node.exact) { bound.value() } else { @value() }
+  Quantity { node: record(:limited(rule), [@node, bound.node], value) }
+}
+
+// Rounds to a number of decimal places. Later steps use the rounded value.
+pub fn Quantity.rounded(self, places: Size, rounding: Round) -> Quantity {
+  claim Figure.of(@value(), places, rounding).is_exactly(result.value())
+
+  value = Figure.of(@node.exact, places, rounding).value()
+  Quantity { node: record(:rounded(places, rounding), [@node], value) }
 }
 
 // Returns the exact answer.

@@ -15,6 +15,22 @@ test "a sum or a product takes any number of quantities" {
   expect "{sum([]).value()} {product([]).value()}" == "0 1"
 }
 
+test "a cap takes the lesser side, and a minimum the greater" (a: Int, b: Int) {
+  expect from_int(a).at_most(from_int(b)).value() == from_int(min(a, b)).value()
+  expect from_int(a).at_least(from_int(b)).value() == from_int(max(a, b)).value()
+}
+
+test "rounding agrees with the standard library's" (top: i32, bottom: i16, rounding: Round) {
+  if bottom == 0 { return }
+  quotient = from_int(top).divided_by(from_int(bottom))
+  expect quotient.rounded(2, rounding).to_decimal<Usd>() == Usd.from_ratio(top, bottom, rounding)
+}
+
+test "later steps use the rounded value" {
+  share = from_int(100).divided_by(from_int(3)).rounded(2, :half_up)
+  expect share.times(from_int(3)).to_decimal<Usd>() == 99.99
+}
+
 test "a Decimal comes back as it went in" (cents: Int) {
   expect from_decimal(Usd.units(cents)).to_decimal<Usd>() == Usd.units(cents)
 }
