@@ -48,6 +48,19 @@ internal fn Figure.value(self) -> Fraction {
   Fraction.of(@units, power_of_ten(@places))
 }
 
+internal fn round(value: Fraction, places: Size, rounding: Round) -> Fraction {
+  claim rounds_to(value.ratio(), places, rounding, result.ratio())
+
+  rounded = Figure.of(value, places, rounding)
+  outcome = rounded.value()
+  proof exact_division(
+    outcome.numerator.value() * big.power(10, places),
+    outcome.denominator.value(),
+    rounded.units.value(),
+  )
+  outcome
+}
+
 internal fn Figure.is_exactly(self, value: Fraction) -> Bool {
   claim result == @ratio().equals(value.ratio())
 
@@ -61,4 +74,43 @@ pub Figure is Shown {
     point = digits.size - @places
     if @places == 0 { "{sign}{digits}" } else { "{sign}{digits[..point]}.{digits[point..]}" }
   }
+}
+
+// Whether `outcome` is a whole number of units in the last place, and the number of them that
+// `rounding` chooses for `amount`.
+internal spec fn rounds_to(amount: Ratio, places: Size, rounding: Round, outcome: Ratio) -> Bool {
+  scale = big.power(10, places)
+  outcome.bottom > 0 and {
+    units = outcome.top * scale / outcome.bottom
+    units * outcome.bottom == outcome.top * scale
+      and big.is_rounded_quotient(units, amount.top * scale, amount.bottom, rounding)
+  }
+}
+
+internal proof fn rounding_carries(
+  a: Ratio,
+  b: Ratio,
+  places: Size,
+  rounding: Round,
+  outcome: Ratio,
+) {
+  require a.equals(b), a.bottom > 0, b.bottom > 0, rounds_to(a, places, rounding, outcome)
+  claim rounds_to(b, places, rounding, outcome)
+
+  scale = big.power(10, places)
+  units = outcome.top * scale / outcome.bottom
+  same_quotient(units, a.top * scale, a.bottom, b.top * scale, b.bottom, rounding)
+}
+
+proof fn same_quotient(units: Int, a: Int, b: Int, c: Int, d: Int, rounding: Round) {
+  require a * d == c * b, b > 0, d > 0, big.is_rounded_quotient(units, a, b, rounding)
+  claim big.is_rounded_quotient(units, c, d, rounding) by { cases rounding }
+
+  prove (units * b - a) * d == (units * d - c) * b
+  prove (a < 0) == (c < 0)
+}
+
+proof fn exact_division(dividend: Int, divisor: Int, quotient: Int) {
+  require divisor > 0, dividend == quotient * divisor
+  claim dividend / divisor == quotient
 }

@@ -27,8 +27,13 @@ internal spec fn Ratio.equals(self, other: Ratio) -> Bool {
   @bottom != 0 and other.bottom != 0 and @top * other.bottom == other.top * @bottom
 }
 
+// This is only meant for ratios whose bottoms are positive.
+internal spec fn Ratio.is_below(self, other: Ratio) -> Bool {
+  @top * other.bottom < other.top * @bottom
+}
+
 internal spec fn Fraction.is_below(self, other: Fraction) -> Bool {
-  @numerator.value() * other.denominator.value() < other.numerator.value() * @denominator.value()
+  @ratio().is_below(other.ratio())
 }
 
 internal table Operator | symbol: Str {
@@ -94,4 +99,20 @@ pub fn Fraction.compare(self, other: Fraction) -> Int {
   claim result == if @is_below(other) { -1 } else if other.is_below(self) { 1 } else { 0 }
 
   @numerator.mul(other.denominator).compare(other.numerator.mul(@denominator))
+}
+
+// Canceling a ratio's common factors doesn't change what arithmetic on it gives.
+internal proof fn equal_operands(operator: Operator, a: Ratio, b: Ratio, c: Ratio, d: Ratio) {
+  require a.equals(c), b.equals(d), a.combined(operator, b).bottom != 0
+  claim a.combined(operator, b).equals(c.combined(operator, d)) by { cases operator }
+}
+
+internal proof fn equality_carries(a: Ratio, b: Ratio, c: Ratio) {
+  require a.equals(b), b.equals(c)
+  claim a.equals(c)
+}
+
+internal proof fn order_carries(a: Ratio, b: Ratio, c: Ratio, d: Ratio) {
+  require a.equals(c), b.equals(d), a.bottom > 0, b.bottom > 0, c.bottom > 0, d.bottom > 0
+  claim a.is_below(b) == c.is_below(d)
 }

@@ -132,9 +132,9 @@ fn Quantity.limited(self, rule: Limit, bound: Quantity) -> Quantity {
 
 // Rounds to a number of decimal places. Later steps use the rounded value.
 pub fn Quantity.rounded(self, places: Size, rounding: Round) -> Quantity {
-  claim Figure.of(@value(), places, rounding).is_exactly(result.value())
+  claim figure.rounds_to(@value().ratio(), places, rounding, result.value().ratio())
 
-  value = Figure.of(@node.exact, places, rounding).value()
+  value = figure.round(@node.exact, places, rounding)
   Quantity { node: record(:rounded(places, rounding), [@node], value) }
 }
 

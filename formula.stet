@@ -1,0 +1,158 @@
+// The formula of one step: how it's written, and what a reader gets by working it out.
+
+import ./figure { Figure }
+import ./fraction { Fraction, Operator, Ratio }
+import ./limit { Limit }
+
+// An operand is a position in a list, so that one formula serves for both names and numbers.
+internal type Expression = operand(Size) | operation(Operator, Expression, Expression)
+
+// Limits and rounding take plain operands, and never an expression. No number of digits would make
+// "0.333… × 3, rounded downward" come to 1, so the product needs a step of its own.
+internal type Formula = arithmetic(Expression) | limited(Limit) | rounded(Size, Round)
+
+// Writes the formula with these names or numbers as its operands.
+internal fn Formula.written_with(self, terms: [Text]) -> Text {
+  match self {
+    :arithmetic(expression) => expression.written_with(terms)
+    :limited(:cap) => "{terms[0]}, capped at {terms[1]}"
+    :limited(:minimum) => "{terms[0]}, with a minimum of {terms[1]}"
+    :rounded(0, rounding) => "{terms[0]}, rounded to a whole number ({direction(rounding)})"
+    :rounded(places, rounding) =>
+      "{terms[0]}, rounded to {places.with_noun("place", "places")} ({direction(rounding)})"
+  }
+}
+
+table direction(rounding: Round) -> Str {
+  :up        => "away from zero"
+  :down      => "toward zero"
+  :ceiling   => "upward"
+  :floor     => "downward"
+  :half_up   => "halves away from zero"
+  :half_down => "halves toward zero"
+  :half_even => "halves to even"
+}
+
+type Side = left | right
+
+fn Expression.written_with(self, terms: [Text]) -> Text {
+  match self {
+    :operand(at) => terms[at]
+    :operation(operator, left, right) => {
+      before = left.written_inside(operator, :left, terms)
+      after = right.written_inside(operator, :right, terms)
+      "{before} {operator.symbol} {after}"
+    }
+  }
+}
+
+fn Expression.written_inside(self, outer: Operator, side: Side, terms: [Text]) -> Text {
+  text = @written_with(terms)
+  is_enclosed = match self {
+    :operand(_) => text.starts_with("-")
+    :operation(inner, _, _) => needs_parentheses(outer, inner, side)
+  }
+
+  if is_enclosed { "({text})" } else { text }
+}
+
+// A quotient inside a product doesn't strictly need them, but many people misread "a ÷ b × c".
+table needs_parentheses(outer: Operator, inner: Operator, side: Side) -> Bool {
+  :plus       | _               | _      => false
+  :minus      | :plus or :minus | :right => true
+  :minus      | _               | _      => false
+  :times      | :times          | _      => false
+  :divided_by | :times          | :left  => false
+  _           | _               | _      => true
+}
+
+// Returns what these figures give, or none if they divide by zero.
+internal fn Formula.by_hand(self, figures: [Figure]) -> Fraction? {
+  claim if result is some(outcome) { @comes_to(figures, outcome) }
+
+  match self {
+    :arithmetic(expression) => expression.by_hand(figures)
+    :limited(limit) => {
+      amount = figures[0].value()
+      bound = figures[1].value()
+      proof fraction.order_carries(
+        amount.ratio(),
+        bound.ratio(),
+        figures[0].ratio(),
+        figures[1].ratio(),
+      )
+      proof fraction.order_carries(
+        bound.ratio(),
+        amount.ratio(),
+        figures[1].ratio(),
+        figures[0].ratio(),
+      )
+      if limit.applies(amount, bound) { bound } else { amount }
+    }
+    :rounded(places, rounding) => {
+      amount = figures[0].value()
+      outcome = figure.round(amount, places, rounding)
+      proof figure.rounding_carries(
+        amount.ratio(),
+        figures[0].ratio(),
+        places,
+        rounding,
+        outcome.ratio(),
+      )
+      outcome
+    }
+  }
+}
+
+fn Expression.by_hand(self, figures: [Figure]) -> Fraction? {
+  claim if result is some(outcome) { outcome.ratio().equals(@ratio(figures)) }
+
+  match self {
+    :operand(at) => figures[at].value()
+    :operation(operator, left, right) => {
+      a = try left.by_hand(figures)
+      b = try right.by_hand(figures)
+      outcome = try a.apply(operator, b)
+      spec x = left.ratio(figures)
+      spec y = right.ratio(figures)
+      proof fraction.equal_operands(operator, a.ratio(), b.ratio(), x, y)
+      proof fraction.equality_carries(
+        outcome.ratio(),
+        a.ratio().combined(operator, b.ratio()),
+        @ratio(figures),
+      )
+      outcome
+    }
+  }
+}
+
+// Whether "formula = outcome" is exactly true of these figures.
+internal spec fn Formula.comes_to(self, figures: [Figure], outcome: Fraction) -> Bool {
+  match self {
+    :arithmetic(expression) => outcome.ratio().equals(expression.ratio(figures))
+    :limited(limit) => figures.size >= 2 and {
+      amount = figures[0].ratio()
+      bound = figures[1].ratio()
+      is_beyond = match limit {
+        :cap => bound.is_below(amount)
+        :minimum => amount.is_below(bound)
+      }
+
+      outcome.ratio().equals(if is_beyond { bound } else { amount })
+    }
+    :rounded(places, rounding) =>
+      figures.size >= 1 and figure.rounds_to(figures[0].ratio(), places, rounding, outcome.ratio())
+  }
+}
+
+spec fn Expression.ratio(self, figures: [Figure]) -> Ratio {
+  match self {
+    :operand(at) => if at < figures.size {
+      figures[at].ratio()
+    } else {
+      Ratio { top: 0, bottom: 0 }
+    }
+    :operation(operator, left, right) =>
+      left.ratio(figures).combined(operator, right.ratio(figures))
+  }
+}
