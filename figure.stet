@@ -23,6 +23,10 @@ fn power_of_ten(places: Size) -> Integer {
   Integer.from_int(10).pow(places)
 }
 
+internal fn Figure.from_int(number: Int) -> Figure {
+  Figure { units: Integer.from_int(number), places: 0 }
+}
+
 // Reads a plain decimal, such as "-18.40". An exponent is refused, since a few bytes such as
 // "1e9999999999" would stand for more digits than memory holds.
 internal fn Figure.read(text: Str) -> Figure? {

@@ -25,7 +25,7 @@ pub Problem is Shown {
 }
 
 // An exact number that remembers how it was reached. It never changes, and is cheap to copy.
-pub type Quantity { node: Frozen<Node> }
+pub type Quantity { internal node: Frozen<Node> }
 
 // Returns a given number, such as "-18.40", with a name.
 pub fn input(name: Str, number: Str) -> Quantity fails Problem { constant(number).named(name) }
@@ -36,9 +36,7 @@ pub fn constant(number: Str) -> Quantity fails Problem {
 }
 
 // Returns a constant.
-pub fn from_int(number: Int) -> Quantity {
-  from_figure(Figure { units: Integer.from_int(number), places: 0 })
-}
+pub fn from_int(number: Int) -> Quantity { from_figure(Figure.from_int(number)) }
 
 // Returns a constant that's shown with all of its type's places.
 pub fn from_decimal<D: Decimal>(number: D) -> Quantity {
@@ -46,7 +44,7 @@ pub fn from_decimal<D: Decimal>(number: D) -> Quantity {
 }
 
 fn from_figure(number: Figure) -> Quantity {
-  Quantity { node: record(:constant, [], number.value()) }
+  Quantity { node: record(:constant, [], number.value(), number.places) }
 }
 
 // Returns the same number with a name.
@@ -55,9 +53,9 @@ pub fn Quantity.named(self, text: Str) -> Quantity fails Problem {
 
   label = Name.read(text) else fail Problem.bad_name(text)
   if @node.kind is :constant {
-    Quantity { node: record(:input(label), [], @value()) }
+    Quantity { node: record(:input(label), [], @value(), @node.min_places) }
   } else {
-    Quantity { node: record(:named(label), [@node], @value()) }
+    Quantity { node: record(:named(label), [@node], @value(), @node.min_places) }
   }
 }
 
@@ -88,7 +86,11 @@ pub fn Quantity.divided_by(self, other: Quantity) -> Quantity fails Problem {
 
 fn Quantity.apply(self, operator: Operator, other: Quantity) -> Quantity? {
   value = try @node.exact.apply(operator, other.node.exact)
-  Quantity { node: record(:arithmetic(operator), [@node, other.node], value) }
+
+  // A product keeps the two places of money, but doesn't take on all of a rate's.
+  most = max(@node.min_places, other.node.min_places)
+  places = if operator is :plus | :minus { most } else { min(most, 2) }
+  Quantity { node: record(:arithmetic(operator), [@node, other.node], value, places) }
 }
 
 spec fn Quantity.is_result_of(self, left: Quantity, operator: Operator, right: Quantity) -> Bool {
@@ -126,8 +128,8 @@ pub fn Quantity.at_least(self, minimum: Quantity) -> Quantity {
 }
 
 fn Quantity.limited(self, rule: Limit, bound: Quantity) -> Quantity {
-  value = if rule.applies(@node.exact, bound.node.exact) { bound.value() } else { @value() }
-  Quantity { node: record(:limited(rule), [@node, bound.node], value) }
+  chosen = if rule.applies(@node.exact, bound.node.exact) { bound.node } else { @node }
+  Quantity { node: record(:limited(rule), [@node, bound.node], chosen.exact, chosen.min_places) }
 }
 
 // Rounds to a number of decimal places. Later steps use the rounded value.
@@ -135,7 +137,7 @@ pub fn Quantity.rounded(self, places: Size, rounding: Round) -> Quantity {
   claim figure.rounds_to(@value().ratio(), places, rounding, result.value().ratio())
 
   value = figure.round(@node.exact, places, rounding)
-  Quantity { node: record(:rounded(places, rounding), [@node], value) }
+  Quantity { node: record(:rounded(places, rounding), [@node], value, places) }
 }
 
 // Returns the exact answer.

@@ -1,0 +1,56 @@
+import ./showwork { Quantity, constant, from_int, input, product, sum }
+
+// Lists the operations and the names, in order.
+fn listed(answers: [Quantity]) -> Text {
+  words = flatten(answers.map(answer => answer.node)).filter_map(entry => match entry.node.kind {
+    :constant => none
+    :input(name) | :named(name) => some("{name}")
+    :arithmetic(operator) => some(Text(operator.symbol))
+    :limited(limit) => some("{limit}")
+    :rounded(_, _) => some(Text("round"))
+  })
+
+  words.join(" ")
+}
+
+test "operands come first, and what's unused is left out" {
+  a = input("a", "2")
+  _ = a.minus(input("unused", "9"))
+  expect listed([a.plus(input("b", "3").times(a)).named("c")]) == "a b × + c"
+}
+
+test "the same work is listed once, even if it was done twice" {
+  first = input("a", "2").times(from_int(3))
+  second = input("a", "2").times(from_int(3))
+  expect listed([first.plus(second), second]) == "a × +"
+}
+
+test "work that only has the same result is kept apart" {
+  a = input("a", "2")
+  expect listed([a.plus(a), a.times(a), a.times(from_int(2))]) == "a + × ×"
+}
+
+test "sharing doesn't take exponential time" {
+  var doubled = input("a", "1")
+  for _ in 0..200 { doubled = doubled.plus(doubled) }
+  expect flatten([doubled.node]).size == 201
+}
+
+test "trivial operations are left out" {
+  a = input("a", "2.5")
+  one = constant("1.0")
+  trivial = product([sum([a, sum([])])]).minus(from_int(0)).divided_by(one).times(one)
+  expect listed([trivial.rounded(1, :up)]) == "a"
+}
+
+test "operations that only look trivial are kept" {
+  a = input("a", "2.5")
+  expect listed([from_int(0).minus(a), from_int(1).divided_by(a)]) == "a - ÷"
+  expect listed([a.times(input("count", "1")), a.at_most(from_int(9))]) == "a count × cap"
+}
+
+test "a name can't mean two things" {
+  a = input("a", "2")
+  other = each(input("a", "3"), input("a", "2.0"), a.plus(a).named("a"))
+  expect listed([a, other]) fails DuplicateName { .. }
+}
