@@ -12,6 +12,10 @@ internal fn Name.read(text: Str) -> Name? {
   if words.is_empty() { none } else { Name { text: unicode.nfc(words.join(" ")) } }
 }
 
+internal fn Name.of_step(number: Int) -> Name { Name { text: "step {number}" } }
+
+internal fn Name.followed_by(self, words: Str) -> Name { Name { text: "{@text} {words}" } }
+
 // A name is quoted if a reader could take it for a number, or for a piece of a formula.
 pub Name is Shown {
   fn text(self) -> Text {

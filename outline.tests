@@ -1,0 +1,68 @@
+import ./graph { flatten }
+import ./showwork { Quantity, constant, from_int, input, sum }
+
+// Returns each step that isn't an input, as "name: formula".
+fn formulas(answers: [Quantity]) -> List<Text> {
+  drafts = outline(flatten(answers.map(answer => answer.node)))
+  drafts.filter_map(draft => {
+    terms = draft.operands.map(operand => match operand.step {
+      some(step) => "{drafts[step].name}"
+      none => "{operand.node.exact}"
+    })
+
+    "{draft.name}: {(try draft.formula).written_with(terms)}"
+  })
+}
+
+fn a() -> Quantity { input("a", "2.25") }
+fn b() -> Quantity { input("b", "3") }
+
+test "arithmetic that has no name and is used once is folded" {
+  c = a().plus(b()).times(from_int(5)).named("c")
+  expect formulas([c.minus(a()).named("d")]) == ["c: (a + b) × 5", "d: c - a"]
+}
+
+test "shared arithmetic gets one step" {
+  shared = a().plus(b())
+  expect formulas([shared.times(shared).named("c")]) == ["step 1: a + b", "c: step 1 × step 1"]
+}
+
+test "neither of two names for the same arithmetic is explained by the other" {
+  half = a().divided_by(from_int(2))
+  expect formulas([half.named("mine"), half.named("yours")])
+    == ["step 1: a ÷ 2", "mine: step 1", "yours: step 1"]
+}
+
+test "an amount is named for the result that it's limited or rounded to" {
+  fee = a().times(b()).at_least(from_int(1)).at_most(from_int(9)).rounded(0, :up).named("fee")
+  expect formulas([fee]) == [
+    "fee before the minimum: a × b",
+    "fee before the cap: fee before the minimum, with a minimum of 1",
+    "fee before rounding: fee before the cap, capped at 9",
+    "fee: fee before rounding, rounded to a whole number (away from zero)",
+  ]
+}
+
+test "a limit inside arithmetic gets a step" {
+  expect formulas([a().at_most(b().plus(b())).plus(a()).named("c")])
+    == ["step 1: b + b", "step 2: a, capped at step 1", "c: step 2 + a"]
+}
+
+test "a made-up name is never one that the program used" {
+  taken = [input("c before the cap", "1"), input("step 1", "1")]
+  expect formulas([a().plus(b()).at_most(b()).named("c")] + taken)
+    == ["step 2: a + b", "c: step 2, capped at b"]
+}
+
+test "a long sum is split into running totals" {
+  terms = List.filled_by(25, n => from_int(n + 1))
+  expect formulas([sum(terms).named("total")]) == [
+    "step 1: 1 + 2 + 3 + 4 + 5 + 6 + 7 + 8 + 9 + 10 + 11 + 12",
+    "step 2: step 1 + 13 + 14 + 15 + 16 + 17 + 18 + 19 + 20 + 21 + 22 + 23",
+    "total: step 2 + 24 + 25",
+  ]
+}
+
+test "a name can stand for another, or for what folds to a constant" {
+  expect formulas([a().named("c"), sum([from_int(7)]).named("d")]) == ["c: a", "d: 7"]
+}
