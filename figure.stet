@@ -71,6 +71,14 @@ internal fn Figure.is_exactly(self, value: Fraction) -> Bool {
   @units.mul(value.denominator).compare(value.numerator.mul(power_of_ten(@places))) == 0
 }
 
+// Returns -1, 0 or 1 as this figure is less than, equal to or greater than `other`.
+internal fn Figure.compare(self, other: Figure) -> Int {
+  claim (result == -1) == @ratio().is_below(other.ratio())
+  claim (result == 1) == other.ratio().is_below(@ratio())
+
+  @units.mul(power_of_ten(other.places)).compare(other.units.mul(power_of_ten(@places)))
+}
+
 pub Figure is Shown {
   fn text(self) -> Text {
     sign = if @units.negative { "-" } else { "" }
