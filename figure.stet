@@ -79,6 +79,15 @@ internal fn Figure.compare(self, other: Figure) -> Int {
   @units.mul(power_of_ten(other.places)).compare(other.units.mul(power_of_ten(@places)))
 }
 
+// Counts the digits from the first one that isn't 0.
+internal fn Figure.digit_count(self) -> Size { @units.magnitude.decimal().size }
+
+// Counts the places up to the last one that isn't 0.
+internal fn Figure.needed_places(self) -> Size {
+  (_, after_point) = "{self}".without_trailing_zeros().cut('.')
+  after_point?.size else 0
+}
+
 pub Figure is Shown {
   fn text(self) -> Text {
     sign = if @units.negative { "-" } else { "" }

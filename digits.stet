@@ -1,0 +1,140 @@
+// Chooses how many digits each number is displayed with. `Working.check` judges each choice.
+
+import ./figure { Figure }
+import ./formula { Formula }
+import ./fraction { Fraction }
+import ./node { Node }
+import ./outline { Draft }
+import ./working { Working }
+
+// An approximate number has at least this many significant digits, and this many places.
+const usual_digits = 4
+const usual_places = 2
+
+// A number that would be exact with this many more places gets them. That also keeps a result from
+// being displayed at a tie, such as 0.125 as 0.13, which approximate operands might never reach.
+const spare_places = 3
+
+// An amount shows this many places beyond those that it's about to be rounded to.
+const places_before_rounding = 2
+
+// A step that needs more digits of an operand passes that need back to the operand's own step, so
+// that the reader sees where they came from. The need grows along a chain, so it's only passed
+// back up to this many significant digits, and beyond that the step just shows the digits itself.
+const max_carried_digits = 15
+
+// Returns the numbers of each step, or none for an input.
+internal fn choose_digits(drafts: [Draft]) -> List<Working?> {
+  var wanted = Wanted.at_first(drafts)
+
+  // More digits for one step can upset another that has the same operand, so this is repeated until
+  // nothing changes. It ends, since digits are only added, and only up to `max_carried_digits`.
+  loop {
+    var workings = List<Working?>(), is_settled = true
+    for draft in reverse drafts {
+      working = draft.formula.map(formula => search(draft, formula, wanted))
+      if working is some(found) and wanted.carry_back(found) { is_settled = false }
+      workings.push(working)
+    }
+
+    if is_settled { return workings.reversed() }
+  }
+}
+
+// Returns the figure for a number that no later step depends on.
+internal fn usual_figure(node: Node) -> Figure {
+  Figure.of(node.exact, fitted(node, first_places(node)))
+}
+
+// The places that each value needs. It goes by value, so that a number looks the same under each of
+// its names, and after a limit that left it alone.
+type Wanted { places: Map<Fraction, Size> = Map() }
+
+fn Wanted.at_first(drafts: [Draft]) -> Wanted {
+  var wanted = Wanted {}
+  for draft in drafts {
+    _ = wanted.raise(draft.node.exact, first_places(draft.node))
+    if draft.formula is some(:rounded(places, _)) {
+      _ = wanted.raise(draft.operands[0].node.exact, places + places_before_rounding)
+    }
+  }
+
+  wanted
+}
+
+// Returns false if the value already had that many places.
+fn Wanted.raise(edit self, value: Fraction, places: Size) -> Bool {
+  if places <= (@places.get(value) else 0) { return false }
+  @places[value] = places
+  true
+}
+
+// Asks for a step's operands to be displayed everywhere as they are there. Returns true if that's a
+// change.
+fn Wanted.carry_back(edit self, working: Working) -> Bool {
+  var has_changed = false
+  for at, shown in working.figures {
+    if shown.digit_count() <= max_carried_digits and @raise(working.operands[at], shown.places) {
+      has_changed = true
+    }
+  }
+
+  has_changed
+}
+
+fn Wanted.places_of(self, node: Node) -> Size { fitted(node, @places.get(node.exact) else 0) }
+
+fn first_places(node: Node) -> Size {
+  value = node.exact
+  if value.numerator.is_zero() { return node.min_places }
+
+  // Ten bits are more than three digits, so this skips only places that are leading zeros.
+  leading_bits = value.denominator.magnitude.bit_length() - value.numerator.magnitude.bit_length()
+  var places = max(max(usual_places, node.min_places), leading_bits * 3 / 10)
+  while Figure.of(value, places).digit_count() < usual_digits { places += 1 }
+  places
+}
+
+// Returns the places that show a number exactly, if that takes few more than `wanted`, or fewer.
+// Otherwise it returns `wanted`.
+fn fitted(node: Node, wanted: Size) -> Size {
+  longer = Figure.of(node.exact, wanted + spare_places)
+  max(node.min_places, if longer.is_exactly(node.exact) { longer.needed_places() } else { wanted })
+}
+
+// Adds digits to a step's least precise operands until it checks by hand. That ends, because the
+// displayed operands close in on the true ones, and a true value that lies on a boundary of
+// rounding has a last digit, so it's eventually displayed exactly.
+fn search(draft: Draft, formula: Formula, wanted: Wanted) -> Working {
+  values = draft.operands.map(operand => operand.node.exact)
+  answer_places = wanted.places_of(draft.node)
+  var places = draft.operands.map(operand => wanted.places_of(operand.node)), added = 0
+  loop {
+    if Working.check(formula, values, places, draft.node.exact, answer_places) is some(working) {
+      return working
+    }
+
+    var precisions = Map<Size, Int>()
+    for at, value in values {
+      shown = Figure.of(value, places[at])
+      if not shown.is_exactly(value) { precisions[at] = precision(shown, formula) }
+    }
+
+    // The stride grows, for the rare step that needs thousands of digits.
+    stride = 1 + added / 16
+    goal = (precisions.values().min() else panic("a step with exact operands checks")) + stride
+    for at, reached in precisions {
+      if reached < goal {
+        places[at] = fitted(draft.operands[at].node, places[at] + goal - reached)
+      }
+    }
+
+    added += stride
+  }
+}
+
+// A product is as good as its operands' significant digits, and anything else as their places.
+fn precision(shown: Figure, formula: Formula) -> Int {
+  is_product = formula is :arithmetic(:operation(:times | :divided_by, _, _))
+  if is_product { shown.digit_count() } else { shown.places }
+}
