@@ -4,21 +4,31 @@
 pub module
 
 import big { Integer }
+import ./digits { usual_figure }
+import ./explanation { write_out }
 import ./figure { Figure }
 import ./fraction { Operator }
+import ./graph { flatten }
 import ./limit { Limit }
 import ./name { Name }
 import ./node { Node, record }
+import ./outline { outline }
 
 pub type Fraction = fraction.Fraction
+pub type Explanation = explanation.Explanation
+pub type Input = explanation.Input
+pub type Step = explanation.Step
+pub type Line = explanation.Line
+pub type Sign = explanation.Sign
 
-pub type Problem = not_a_number(Text) | bad_name(Text) | division_by_zero
+pub type Problem = not_a_number(Text) | bad_name(Text) | duplicate_name(Text) | division_by_zero
 
 pub Problem is Shown {
   fn text(self) -> Text {
     match self {
       :not_a_number(text) => "\"{text}\" isn't a plain decimal number, such as -18.40"
       :bad_name(_) => "a name can't be blank, or have a control character, = or ≈"
+      :duplicate_name(text) => "two different quantities are both named {text}"
       :division_by_zero => "a quantity was divided by zero"
     }
   }
@@ -26,6 +36,14 @@ pub Problem is Shown {
 
 // An exact number that remembers how it was reached. It never changes, and is cheap to copy.
 pub type Quantity { internal node: Frozen<Node> }
+
+// Prints as "59.70", or as "≈ 3.333" if that isn't exact.
+pub Quantity is Shown {
+  fn text(self) -> Text {
+    shown = usual_figure(@node)
+    if shown.is_exactly(@node.exact) { "{shown}" } else { "≈ {shown}" }
+  }
+}
 
 // Returns a given number, such as "-18.40", with a name.
 pub fn input(name: Str, number: Str) -> Quantity fails Problem { constant(number).named(name) }
@@ -149,4 +167,21 @@ pub fn Quantity.to_decimal<D: Decimal>(self) -> D? {
   number = Figure.of(@node.exact, D.places)
   if not number.is_exactly(@node.exact) { return none }
   D.units(try number.units.to_int())
+}
+
+// Shows how this quantity was reached. If it has no name, it's called "answer". This fails if two
+// different quantities that it depends on have the same name.
+pub fn Quantity.explain(self) -> Explanation fails Problem { explain_all([self]) }
+
+// Explains several quantities together, so that what they share is explained once. Those with no
+// name are called "answer 1", "answer 2" and so on, by their positions.
+pub fn explain_all(answers: [Quantity]) -> Explanation fails Problem {
+  var nodes = List<Frozen<Node>>()
+  for at, answer in answers {
+    fallback = if answers.size == 1 { "answer" } else { "answer {at + 1}" }
+    nodes.push(if answer.node.name() is none { answer.named(fallback).node } else { answer.node })
+  }
+
+  entries = flatten(nodes) catch e { fail Problem.duplicate_name("{e.name}") }
+  write_out(outline(entries))
 }

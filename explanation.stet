@@ -1,0 +1,122 @@
+// The worked explanation, as data and as plain text.
+
+import unicode
+import ./digits { choose_digits }
+import ./figure { Figure }
+import ./limit { Limit }
+import ./outline { Draft }
+import ./working { Working }
+
+// A step only uses the inputs, and the steps before it.
+pub data Explanation { inputs: List<Input>, steps: List<Step> }
+
+pub data Input { name: Text, number: Text }
+
+// The lines are the formula, the formula with its numbers, and the result. One that would repeat
+// the next is left out. The notes are sentences, such as whether a cap applied.
+pub data Step { name: Text, lines: List<Line>, notes: List<Text> }
+
+pub data Line { sign: Sign, text: Text }
+
+pub table Sign  | symbol: Str {
+  equals        | "="
+  approximately | "≈"
+}
+
+internal fn write_out(drafts: [Draft]) -> Explanation {
+  var inputs = List<Input>(), steps = List<Step>()
+  var results = List<Figure>()  // What each draft so far was displayed as.
+  for at, numbers in choose_digits(drafts) {
+    draft = drafts[at]
+    if numbers is some(working) {
+      results.push(working.answer_figure)
+      steps.push(write_step(draft, working, drafts, results))
+    } else {
+      results.push(Figure.of(draft.node.exact, draft.node.min_places))
+      inputs.push(Input { name: "{draft.name}", number: "{results[at]}" })
+    }
+  }
+
+  Explanation { inputs, steps }
+}
+
+fn write_step(draft: Draft, working: Working, drafts: [Draft], results: [Figure]) -> Step {
+  var names = List<Text>(), notes = List<Text>()
+  for at, operand in draft.operands {
+    shown = working.figures[at]
+    if operand.step is some(step) {
+      names.push("{drafts[step].name}")
+      if shown != results[step] {
+        _ = notes.push_unique("This step needs more digits of {names[at]} than are shown above.")
+      }
+    } else {
+      names.push("{shown}")
+    }
+  }
+
+  if working.formula is :limited(limit) {
+    notes.insert(0, verdict(limit, names, working.operands[0].compare(working.operands[1])))
+  }
+
+  Step { name: "{draft.name}", lines: lines_of(working, names), notes }
+}
+
+fn lines_of(working: Working, names: [Text]) -> List<Line> {
+  // The last line is the result, and has an equals sign just when that's exactly true.
+  claim result.last() is some(last) and (last.sign == :equals) == working.is_answer_exact()
+
+  formula = working.formula.written_with(names)
+  numbers = working.formula.written_with(working.figures.map(shown => "{shown}"))
+  answer = "{working.answer_figure}"
+
+  var lines = List<Line>()
+  if formula != numbers { lines.push(Line { sign: :equals, text: formula }) }
+  if numbers != answer {
+    lines.push(Line { sign: sign(working.are_operands_exact()), text: numbers })
+  }
+
+  lines.push(Line { sign: sign(working.is_answer_exact()), text: answer })
+  lines
+}
+
+fn sign(is_exact: Bool) -> Sign {
+  if is_exact { :equals } else { :approximately }
+}
+
+// `order` is -1, 0 or 1 as the amount is less than, equal to or greater than the bound.
+fn verdict(limit: Limit, names: [Text], order: Int) -> Text {
+  comparison = if order < 0 { "less than" } else if order > 0 { "more than" } else { "the same as" }
+  effect = match (limit, order) {
+    (_, 0) => "changes nothing"
+    (:cap, 1) | (:minimum, -1) => "applies"
+    else => "doesn't apply"
+  }
+
+  "The {limit} {effect}, because {names[0]} is {comparison} {names[1]}."
+}
+
+// The inputs come first, and a blank line comes before each step. The last line has no line ending.
+pub Explanation is Shown {
+  fn text(self) -> Text {
+    var paragraphs = List<Text>()
+    if not @inputs.is_empty() {
+      paragraphs.push(@inputs.map(input => "{input.name} = {input.number}").join("\n"))
+    }
+
+    for step in @steps { paragraphs.push("{step}") }
+    paragraphs.join("\n\n")
+  }
+}
+
+pub Step is Shown {
+  fn text(self) -> Text {
+    margin = " ".repeat(unicode.display_width(@name))
+    var rows = List<Text>()
+    for at, line in @lines {
+      rows.push("{if at == 0 { @name } else { margin }} {line.sign.symbol} {line.text}")
+    }
+
+    for note in @notes { rows.push("  {note}") }
+    rows.join("\n")
+  }
+}
