@@ -1,0 +1,127 @@
+// A skeptical reader, who has only the printed text, and checks every line of it.
+
+import ./school { Number, calculate, greater, lesser, order, places_in, read_number, round }
+
+// What the reader has worked out for a name, and the figure that the text gave for it.
+pub data Known { exact: Number, shown: Text }
+
+// Returns what each name comes to. It only handles names that aren't quoted.
+pub fn check_explanation(text: Str) -> Map<Text, Known> {
+  var known = Map<Text, Known>()
+  for paragraph in text.split_text("\n\n") {
+    rows = paragraph.lines()
+    if rows.size > 1 and rows[1].starts_with(" ") {
+      check_step(rows, edit known)
+      continue
+    }
+
+    for row in rows {
+      [name, number] = row.split_text(" = ").list() else panic("not an input: {row}")
+      expect not known.has(name)
+      known[name] = Known { exact: number_in(number), shown: number }
+    }
+  }
+
+  known
+}
+
+fn number_in(text: Str) -> Number { read_number(text) else panic("not a number: {text}") }
+
+fn check_step(rows: [Str], edit known: Map<Text, Known>) {
+  notes = rows.filter(row => row.starts_with("  Th")).map(row => row.trim())
+  [name, formula] = rows[0].split_text(" = ").list() else panic("not a formula: {rows[0]}")
+  lines = rows[1..rows.size - notes.size].map(row => row.trim().cut(' '))
+  (sign, last) = lines[lines.size - 1]
+  answer = last else panic("a line has a sign and some text")
+  (numbers_sign, numbers) = match lines {
+    [(first_sign, some(first)), _] => (first_sign, first)
+    else => if known.has(formula) { (sign, answer) } else { ("=", formula) }
+  }
+
+  // Every name was explained before this step, and this one wasn't.
+  var names = List<Text>(), figures = List<Text>()
+  exact = evaluate(formula, known, edit names)
+  by_hand = evaluate(numbers, Map(), edit figures)
+  expect not known.has(name) and names.size == figures.size
+
+  // Each number is its name's true value to the places shown, and looks as it did above.
+  var are_all_exact = true
+  for at, used in names {
+    value = known.get(used)?.exact else number_in(used)
+    expect number_in(figures[at]) == round(value, places_in(figures[at]), :half_up)
+    if number_in(figures[at]) != value { are_all_exact = false }
+    is_longer = notes.has("This step needs more digits of {used} than are shown above.")
+    above = known.get(used)?.shown else used
+    expect if is_longer { figures[at].size > above.size } else { figures[at] == above }
+  }
+
+  shown = number_in(answer)
+  expect shown == round(exact, places_in(answer), :half_up)
+  expect shown == round(by_hand, places_in(answer), :half_up)
+  expect numbers_sign == if are_all_exact { "=" } else { "≈" }
+  expect sign == if shown == by_hand and shown == exact { "=" } else { "≈" }
+  if formula.contains(", rounded") { expect sign == "=" }
+  if formula.contains(", capped") { expect notes[0] == verdict("cap", 1, names, figures) }
+  if formula.contains(", with a") { expect notes[0] == verdict("minimum", -1, names, figures) }
+  known[name] = Known { exact, shown: answer }
+}
+
+fn verdict(limit: Str, beyond: Int, names: [Text], figures: [Text]) -> Text {
+  side = order(number_in(figures[0]), number_in(figures[1]))
+  effect = if side == beyond {
+    "applies"
+  } else if side == 0 {
+    "changes nothing"
+  } else {
+    "doesn't apply"
+  }
+
+  comparison = ["less than", "the same as", "more than"][side + 1]
+  "The {limit} {effect}, because {names[0]} is {comparison} {names[1]}."
+}
+
+// Works out a line, and adds the names and numbers that it uses to `terms`.
+fn evaluate(line: Str, known: Map<Text, Known>, edit terms: List<Text>) -> Number {
+  (first, rest) = line.cut_text(", ")
+  amount = arithmetic(first, known, edit terms)
+  words = rest else return amount
+  if words.strip_prefix("capped at ") is some(cap) {
+    return lesser(amount, arithmetic(cap, known, edit terms))
+  }
+
+  if words.strip_prefix("with a minimum of ") is some(minimum) {
+    return greater(amount, arithmetic(minimum, known, edit terms))
+  }
+
+  [to, how] = words.trim_prefix("rounded to ").split_text(" (").list() else panic("{words}")
+  places = if to == "a whole number" { 0 } else { to.cut(' ').0.to_int() else panic("{to}") }
+  round(amount, places, match how {
+    "away from zero)" => :up
+    "toward zero)" => :down
+    "upward)" => :ceiling
+    "downward)" => :floor
+    "halves away from zero)" => :half_up
+    "halves toward zero)" => :half_down
+    "halves to even)" => :half_even
+    else => panic("unknown rounding: {how}")
+  })
+}
+
+// Splits at the last of the weakest operators that's outside parentheses.
+fn arithmetic(text: Str, known: Map<Text, Known>, edit terms: List<Text>) -> Number {
+  words = text.split(' ').list()
+  for symbols in [["+", "-"], ["×", "÷"]] {
+    var depth = 0
+    for at, word in reverse words {
+      depth += word.count(")") - word.count("(")
+      if depth == 0 and symbols.has(word) {
+        left = arithmetic(words[..at].join(" "), known, edit terms)
+        return calculate(left, word, arithmetic(words[at + 1..].join(" "), known, edit terms))
+      }
+    }
+  }
+
+  if text.starts_with("(") { return arithmetic(text[1..text.size - 1], known, edit terms) }
+  terms.push(text)
+  known.get(text)?.exact else read_number(text) else panic("{text} hasn't been explained")
+}
