@@ -138,12 +138,13 @@ fn operation(
 }
 
 // Names the steps that the program didn't.
-type Namer { taken: Set<Name>, descriptions: Map<Id, Name>, count: Int = 0 }
+type Namer { taken: Set<Name>, descriptions: Map<Id, Name> = Map(), count: Int = 0 }
 
 // An amount that's only there to be limited or rounded is described by the result it leads to, as
-// in "tax before rounding".
+// in "tax before rounding". If two would have the same description, the one nearer the result does.
 fn Namer.new(entries: [Entry], uses: [Int]) -> Namer {
-  var leads_to = Map<Id, Name>(), descriptions = Map<Id, Name>()
+  var namer = Namer { taken: Set.of(entries.filter_map(entry => entry.node.name())) }
+  var leads_to = Map<Id, Name>()
   for id, entry in reverse entries {
     name = entry.node.name() else leads_to.get(id) else continue
     amount = entry.operands.first() else continue
@@ -151,24 +152,27 @@ fn Namer.new(entries: [Entry], uses: [Int]) -> Namer {
     match entry.node.kind {
       :constant | :input(_) | :arithmetic(_) => continue
       :named(_) => {}
-      :limited(limit) => descriptions[amount] = name.followed_by("before the {limit}")
-      :rounded(_, _) => descriptions[amount] = name.followed_by("before rounding")
+      :limited(limit) => namer.describe(amount, name.followed_by("before the {limit}"))
+      :rounded(_, _) => namer.describe(amount, name.followed_by("before rounding"))
     }
 
     leads_to[amount] = name
   }
 
-  Namer { taken: Set.of(entries.filter_map(entry => entry.node.name())), descriptions }
+  namer
+}
+
+fn Namer.describe(edit self, id: Id, description: Name) {
+  if @taken.has(description) { return }
+  @taken.add(description)
+  @descriptions[id] = description
 }
 
 fn Namer.make_up(edit self, id: Id) -> Name {
-  var name = @descriptions.get(id) else @next_numbered()
-  while @taken.has(name) { name = @next_numbered() }
-  @taken.add(name)
-  name
-}
-
-fn Namer.next_numbered(edit self) -> Name {
-  @count += 1
-  Name.of_step(@count)
+  if @descriptions.get(id) is some(description) { return description }
+  loop {
+    @count += 1
+    numbered = Name.of_step(@count)
+    if not @taken.has(numbered) { return numbered }
+  }
 }

@@ -43,6 +43,14 @@ test "an amount is named for the result that it's limited or rounded to" {
   ]
 }
 
+test "of two caps in a row, it's the last that the amount is named for" {
+  expect formulas([a().times(b()).at_most(from_int(9)).at_most(b()).named("fee")]) == [
+    "step 1: a × b",
+    "fee before the cap: step 1, capped at 9",
+    "fee: fee before the cap, capped at b",
+  ]
+}
+
 test "a limit inside arithmetic gets a step" {
   expect formulas([a().at_most(b().plus(b())).plus(a()).named("c")])
     == ["step 1: b + b", "step 2: a, capped at step 1", "c: step 2 + a"]
