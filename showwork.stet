@@ -147,7 +147,9 @@ pub fn Quantity.at_least(self, minimum: Quantity) -> Quantity {
 
 fn Quantity.limited(self, rule: Limit, bound: Quantity) -> Quantity {
   chosen = if rule.applies(@node.exact, bound.node.exact) { bound.node } else { @node }
-  Quantity { node: record(:limited(rule), [@node, bound.node], chosen.exact, chosen.min_places) }
+  Quantity {
+    node: record(:limited(rule), [@node, bound.node], copy chosen.exact, chosen.min_places),
+  }
 }
 
 // Rounds to a number of decimal places. Later steps use the rounded value.
