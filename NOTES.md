@@ -12,3 +12,16 @@
 4. No displayed digit is wrong: each number is the true value, rounded to the places shown.
 5. Every named result is explained before it is used, and only once. A name means one thing.
 6. A cap is never exceeded, a minimum is always met, and each says which side applied.
+
+## Other rules that a user would notice
+- Two quantities are the same if they were reached in the same way from the same names and numbers, even by separate calls. The inputs "2" and "2.0" differ.
+- Inputs are listed first, in order of first use. What an answer doesn't depend on is left out.
+- An answer with no name is called "answer", or "answer 1" and so on if there are several. If the program used that name too, explaining fails.
+- Another step with no name is called "tax before rounding", "fee before the cap" or "fee before the minimum" where that fits, and otherwise "step 1" and so on. Names that the program used are skipped.
+- A formula has at most 12 numbers. A longer one is split into steps, such as running totals.
+- An input of 0 or 1 is never folded away, though a constant is.
+- An approximate number has at least 4 significant digits and 2 places, and an amount about to be rounded has 2 more places than it's rounded to. A number that would be exact with up to 3 more places gets them.
+- Inputs keep the places they were written with. A sum or a difference keeps the most that its terms were written with, and a product or a quotient keeps up to 2 of them.
+- When an amount equals its cap or minimum, the step says that the limit changes nothing.
+- A name that could be read as a number or as arithmetic is quoted. Runs of spaces in a name become one, and case matters.
+- A number with an exponent or with separators is refused, and numbers are printed without them.

@@ -5,7 +5,7 @@ import unicode
 internal type Name { text: Text }
 
 // Returns none for a name that's blank, or that could forge a line or a sign in an explanation.
-// Spaces and accents are normalized, so that names which a reader can't tell apart are equal.
+// Spaces and accents are normalized, so that they can't make two names that look the same.
 internal fn Name.read(text: Str) -> Name? {
   if text.chars.any(c => c.is_unsafe_to_print() or c is '=' | '≈') { return none }
   words = unicode.words(text)
