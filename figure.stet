@@ -108,6 +108,7 @@ internal spec fn rounds_to(amount: Ratio, places: Size, rounding: Round, outcome
   }
 }
 
+// Equal ratios round alike.
 internal proof fn rounding_carries(
   a: Ratio,
   b: Ratio,
@@ -125,9 +126,8 @@ internal proof fn rounding_carries(
 
 proof fn same_quotient(units: Int, a: Int, b: Int, c: Int, d: Int, rounding: Round) {
   require a * d == c * b, b > 0, d > 0, big.is_rounded_quotient(units, a, b, rounding)
-  claim big.is_rounded_quotient(units, c, d, rounding) by { cases rounding }
+  claim big.is_rounded_quotient(units, c, d, rounding)
 
-  prove (units * b - a) * d == (units * d - c) * b
   prove (a < 0) == (c < 0)
 }
 

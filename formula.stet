@@ -81,12 +81,6 @@ internal fn Formula.by_hand(self, figures: [Figure]) -> Fraction? {
         figures[0].ratio(),
         figures[1].ratio(),
       )
-      proof fraction.order_carries(
-        bound.ratio(),
-        amount.ratio(),
-        figures[1].ratio(),
-        figures[0].ratio(),
-      )
       if limit.applies(amount, bound) { bound } else { amount }
     }
     :rounded(places, rounding) => {
@@ -116,11 +110,6 @@ fn Expression.by_hand(self, figures: [Figure]) -> Fraction? {
       spec x = left.ratio(figures)
       spec y = right.ratio(figures)
       proof fraction.equal_operands(operator, a.ratio(), b.ratio(), x, y)
-      proof fraction.equality_carries(
-        outcome.ratio(),
-        a.ratio().combined(operator, b.ratio()),
-        @ratio(figures),
-      )
       outcome
     }
   }

@@ -104,14 +104,10 @@ pub fn Fraction.compare(self, other: Fraction) -> Int {
 // Canceling a ratio's common factors doesn't change what arithmetic on it gives.
 internal proof fn equal_operands(operator: Operator, a: Ratio, b: Ratio, c: Ratio, d: Ratio) {
   require a.equals(c), b.equals(d), a.combined(operator, b).bottom != 0
-  claim a.combined(operator, b).equals(c.combined(operator, d)) by { cases operator }
+  claim a.combined(operator, b).equals(c.combined(operator, d))
 }
 
-internal proof fn equality_carries(a: Ratio, b: Ratio, c: Ratio) {
-  require a.equals(b), b.equals(c)
-  claim a.equals(c)
-}
-
+// Nor does it change which of two ratios is the lesser.
 internal proof fn order_carries(a: Ratio, b: Ratio, c: Ratio, d: Ratio) {
   require a.equals(c), b.equals(d), a.bottom > 0, b.bottom > 0, c.bottom > 0, d.bottom > 0
   claim a.is_below(b) == c.is_below(d)

@@ -24,7 +24,6 @@ internal fn outline(entries: [Entry]) -> List<Draft> {
   has_step = choose_steps(entries, uses)
   var namer = Namer.new(entries, uses), drafts = List<Draft>(), positions = Map<Id, Size>()
   for id, entry in entries {
-    invariant every at, draft in drafts { draft.only_uses_steps_before(at) }
     invariant every _, position in positions { position < drafts.size }
 
     if not has_step[id] { continue }
