@@ -9,6 +9,17 @@ test "nothing is lost along the way" {
   expect "{third.times(from_int(3)).minus(from_int(1)).value()}" == "0"
 }
 
+fn printed(top: Str, bottom: Str) -> Text { "{constant(top).divided_by(constant(bottom))}" }
+
+test "a quantity that's printed by itself is marked, unless it's exact" {
+  expect printed("10", "3") == "≈ 3.333"
+  expect printed("-10", "3") == "≈ -3.333"
+  expect printed("1", "30000") == "≈ 0.00003333"
+  expect printed("2.9999999", "3") == "≈ 1.000"
+  expect printed("-10", "4") == "-2.5"
+  expect printed("1", "128") == "0.0078125"
+}
+
 test "a sum or a product takes any number of quantities" {
   numbers = [constant("1.5"), from_int(-2), from_int(4)]
   expect "{sum(numbers).value()} {product(numbers).value()}" == "7/2 -12"

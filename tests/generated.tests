@@ -2,7 +2,7 @@
 
 import random
 import showwork { Quantity, constant, explain_all, input }
-import ./reader { check_explanation }
+import ./reader { check_explanation, check_quantity }
 import ./school { Number, calculate, greater, lesser, read_number, round }
 
 // These make for ties, thirds, trivial steps, near misses and numbers of very different sizes.
@@ -57,6 +57,7 @@ fn check_moves(moves: [Move], spacing: Int) {
     pair = make(move, pairs, "item {at}") else continue
     value = pair.quantity.value()
     expect value.numerator == pair.model.top and value.denominator == pair.model.bottom
+    check_quantity("{pair.quantity}", pair.model)
     bits = value.numerator.magnitude.bit_length() + value.denominator.magnitude.bit_length()
     if bits <= max_bits { pairs.push(pair) }
   }

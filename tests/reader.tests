@@ -25,6 +25,20 @@ pub fn check_explanation(text: Str) -> Map<Text, Known> {
   known
 }
 
+// Checks a quantity that's printed by itself, given its true value.
+pub fn check_quantity(text: Str, exact: Number) {
+  figure = text.trim_prefix("≈ ")
+  check_figure(figure, exact)
+  expect text.starts_with("≈ ") == (number_in(figure) != exact)
+}
+
+// No digit is wrong, and an approximate number has at least 4 significant digits and 2 places.
+fn check_figure(figure: Str, exact: Number) {
+  expect number_in(figure) == round(exact, places_in(figure), :half_up)
+  significant = figure.bytes[figure.skip(0, ascii_set("-0."))..].count(c => c != '.')
+  expect number_in(figure) == exact or (significant >= 4 and places_in(figure) >= 2)
+}
+
 fn number_in(text: Str) -> Number { read_number(text) else panic("not a number: {text}") }
 
 fn check_step(rows: [Str], edit known: Map<Text, Known>) {
@@ -48,7 +62,7 @@ fn check_step(rows: [Str], edit known: Map<Text, Known>) {
   var are_all_exact = true
   for at, used in names {
     value = known.get(used)?.exact else number_in(used)
-    expect number_in(figures[at]) == round(value, places_in(figures[at]), :half_up)
+    check_figure(figures[at], value)
     if number_in(figures[at]) != value { are_all_exact = false }
     is_longer = notes.has("This step needs more digits of {used} than are shown above.")
     above = known.get(used)?.shown else used
@@ -56,7 +70,7 @@ fn check_step(rows: [Str], edit known: Map<Text, Known>) {
   }
 
   shown = number_in(answer)
-  expect shown == round(exact, places_in(answer), :half_up)
+  check_figure(answer, exact)
   expect shown == round(by_hand, places_in(answer), :half_up)
   expect numbers_sign == if are_all_exact { "=" } else { "≈" }
   expect sign == if shown == by_hand and shown == exact { "=" } else { "≈" }
