@@ -117,6 +117,24 @@ test "a step says when it shows more digits than their own step did" {
   expect step.notes == ["This step needs more digits of third than are shown above."]
 }
 
+test "a name that needs quotes has them wherever it appears" {
+  boards = input("2 × 4", "3.10").times(input("12", "5")).at_most(input("fee (max)", "10"))
+  expect explained(boards.named("1st order")) == """
+    "2 × 4" = 3.10
+    "12" = 5
+    "fee (max)" = 10
+
+    "1st order before the cap" = "2 × 4" × "12"
+                               = 3.10 × 5
+                               = 15.50
+
+    "1st order" = "1st order before the cap", capped at "fee (max)"
+                = 15.50, capped at 10
+                = 10
+      The cap applies, because "1st order before the cap" is more than "fee (max)".
+    """
+}
+
 test "signs line up under a name of any width" {
   expect explained(from_int(1).plus(from_int(2)).named("合計")) == "合計 = 1 + 2\n     = 3"
 }

@@ -2,7 +2,7 @@
 
 import random
 import showwork { Quantity, constant, explain_all, input }
-import ./reader { check_explanation, check_quantity }
+import ./reader { check_explanation, check_quantity, masked }
 import ./school { Number, calculate, greater, lesser, read_number, round }
 
 // These make for ties, thirds, trivial steps, near misses and numbers of very different sizes.
@@ -10,6 +10,32 @@ const numbers: List<Text> = [
   "3", "1", "0", "7", "0.5", "-1.5", "19.90", "12", "0.3333", "0.0825", "250000", "-0.005",
   "0.000000007", "99.99995", "123456789012345678.9",
 ]
+
+// Each is a name as it's given and as it should be printed, with a number in place of the #.
+const spellings: List<(Text, Text)> = [
+  ("item #", "item #"),
+  ("#", `"#"`),
+  (" year-end  #", "year-end #"),
+  ("-#", `"-#"`),
+  ("step #", "step #"),
+  ("# × 4 lumber", `"# × 4 lumber"`),
+  ("合計 #", "合計 #"),
+  ("seven - #", `"seven - #"`),
+  ("fee (#", `"fee (#"`),
+  ("seven, capped at #", `"seven, capped at #"`),
+  (`#" pipe\`, `"#\" pipe\\"`),
+]
+
+data Label { given: Text, printed: Text }
+
+// Labels with different numbers are different.
+fn label(number: Size, style: Size) -> Label {
+  (as_given, as_printed) = spellings[style % spellings.size]
+  Label {
+    given: as_given.replace("#", "{number}"),
+    printed: masked(as_printed.replace("#", "{number}")),
+  }
+}
 
 type Action = input | constant | name | plus | minus | times | divide | cap | minimum | round
 
@@ -54,7 +80,7 @@ const max_bits = 400
 fn check_moves(moves: [Move], spacing: Int) {
   var pairs: List<Pair> = [given(constant("3"), "3"), given(input("seven", "7"), "7")]
   for at, move in moves {
-    pair = make(move, pairs, "item {at}") else continue
+    pair = make(move, pairs, label(at, at + move.a).given) else continue
     value = pair.quantity.value()
     expect value.numerator == pair.model.top and value.denominator == pair.model.bottom
     check_quantity("{pair.quantity}", pair.model)
@@ -63,9 +89,10 @@ fn check_moves(moves: [Move], spacing: Int) {
   }
 
   answers = pairs.reversed().chunks(spacing).map(chunk => chunk[0])
-  named = List.filled_by(answers.size, at => answers[at].quantity.named("result {at}"))
+  labels = List.filled_by(answers.size, at => label(moves.size + at, moves.size + at))
+  named = List.filled_by(answers.size, at => answers[at].quantity.named(labels[at].given))
   known = check_explanation("{explain_all(named)}")
-  for at, answer in answers { expect known.get("result {at}")?.exact == answer.model }
+  for at, answer in answers { expect known.get(labels[at].printed)?.exact == answer.model }
 }
 
 test "any calculation checks by hand" (moves: List<Move>) { check_moves(moves, each(1, 1000)) }

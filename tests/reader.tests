@@ -1,14 +1,15 @@
 // A skeptical reader, who has only the printed text, and checks every line of it.
 
+import codec
 import ./school { Number, calculate, greater, lesser, order, places_in, read_number, round }
 
 // What the reader has worked out for a name, and the figure that the text gave for it.
 pub data Known { exact: Number, shown: Text }
 
-// Returns what each name comes to. It only handles names that aren't quoted.
+// Returns what each name comes to. The names are masked.
 pub fn check_explanation(text: Str) -> Map<Text, Known> {
   var known = Map<Text, Known>()
-  for paragraph in text.split_text("\n\n") {
+  for paragraph in masked(text).split_text("\n\n") {
     rows = paragraph.lines()
     if rows.size > 1 and rows[1].starts_with(" ") {
       check_step(rows, edit known)
@@ -37,6 +38,32 @@ fn check_figure(figure: Str, exact: Number) {
   expect number_in(figure) == round(exact, places_in(figure), :half_up)
   significant = figure.bytes[figure.skip(0, ascii_set("-0."))..].count(c => c != '.')
   expect number_in(figure) == exact or (significant >= 4 and places_in(figure) >= 2)
+}
+
+// Replaces each quoted name with one word, so that nothing inside it is read as arithmetic. A name
+// that's quoted in one place and not in another then counts as two names.
+pub fn masked(text: Str) -> Text {
+  var output = "", quoted: Text? = none, is_escaped = false
+  for c in text.chars {
+    if edit quoted is some(name) and (is_escaped or c != '"') {
+      is_escaped = c == '\\' and not is_escaped
+      if not is_escaped { name.push_char(c) }
+    } else if quoted.take() is some(name) {
+      output.add("quoted_{codec.hex(name)}")
+    } else if c == '"' {
+      quoted = ""
+    } else {
+      output.push_char(c)
+    }
+  }
+
+  expect quoted is none
+  output
+}
+
+test masked {
+  `a + "1" × b` => "a + quoted_31 × b"
+  `"\"" - "\\"` => "quoted_22 - quoted_5c"
 }
 
 fn number_in(text: Str) -> Number { read_number(text) else panic("not a number: {text}") }
