@@ -49,6 +49,16 @@ test "operations that only look trivial are kept" {
   expect listed([a.times(input("count", "1")), a.at_most(from_int(9))]) == "a count × cap"
 }
 
+test "an input of 0 is kept" {
+  (a, tip) = (input("a", "2.5"), input("tip", "0"))
+  expect listed([a.plus(tip), tip.plus(a), a.minus(tip)]) == "a tip + + -"
+}
+
+test "a limit is kept, even if it can't change anything" {
+  a = input("a", "2.5")
+  expect listed([a.at_least(from_int(0)), a.at_most(a), a.at_least(a)]) == "a minimum cap minimum"
+}
+
 test "a name can't mean two things" {
   a = input("a", "2")
   other = each(input("a", "3"), input("a", "2.0"), a.plus(a).named("a"))

@@ -2,6 +2,7 @@
 
 import random
 import showwork { Quantity, constant, explain_all, input }
+import ./history { Event, History }
 import ./reader { check_explanation, check_quantity, masked }
 import ./school { Number, calculate, greater, lesser, read_number, round }
 
@@ -42,35 +43,59 @@ type Action = input | constant | name | plus | minus | times | divide | cap | mi
 // `a` and `b` choose among the earlier results, counting back from the latest.
 data Move { action: Action, a: u8, b: u8, rounding: Round }
 
-data Pair { quantity: Quantity, model: Number }
+// `at` is the position of the model's event.
+data Pair { quantity: Quantity, model: Number, at: Size }
 
-fn given(quantity: Quantity, text: Str) -> Pair {
-  Pair { quantity, model: read_number(text) else panic("not a number: {text}") }
+type Run { history: History = History {}, pairs: List<Pair> = [] }
+
+fn Run.pair(edit self, quantity: Quantity, event: Event) -> Pair {
+  Pair { quantity, model: event.value, at: @history.add(event) }
 }
 
-fn make(move: Move, pairs: [Pair], name: Str) -> Pair? {
-  a = pairs[pairs.size - 1 - Int(move.a) % pairs.size]
-  b = pairs[pairs.size - 1 - Int(move.b) % pairs.size]
+fn Run.given(edit self, number: Str, name: Label?) -> Pair {
+  value = read_number(number) else panic("not a number: {number}")
+  if name is some(as_named) {
+    event = Event { action: :input(as_named.printed, number), operands: [], value }
+    return @pair(input(as_named.given, number), event)
+  }
+
+  @pair(constant(number), Event { action: :constant(number), operands: [], value })
+}
+
+fn Run.named(edit self, pair: Pair, name: Label) -> Pair {
+  @pair(pair.quantity.named(name.given), @history.naming(pair.at, name.printed))
+}
+
+fn Run.make(edit self, move: Move, name: Label) -> Pair? {
+  a = @pairs[@pairs.size - 1 - Int(move.a) % @pairs.size]
+  b = @pairs[@pairs.size - 1 - Int(move.b) % @pairs.size]
   number = numbers[Int(move.b) % numbers.size]
-  places = Int(move.b) % 5
-  (quantity, model) = match move.action {
-    :input => return given(input(name, number), number)
-    :constant => return given(constant(number), number)
-    :name => (a.quantity.named(name), a.model)
-    :plus => (a.quantity.plus(b.quantity), calculate(a.model, "+", b.model))
-    :minus => (a.quantity.minus(b.quantity), calculate(a.model, "-", b.model))
-    :times => (a.quantity.times(b.quantity), calculate(a.model, "×", b.model))
+  (quantity, word, value) = match move.action {
+    :input => return @given(number, name)
+    :constant => return @given(number, none)
+    :name => return @named(a, name)
+    :plus => (a.quantity.plus(b.quantity), "+", calculate(a.model, "+", b.model))
+    :minus => (a.quantity.minus(b.quantity), "-", calculate(a.model, "-", b.model))
+    :times => (a.quantity.times(b.quantity), "×", calculate(a.model, "×", b.model))
     :divide if b.model.top.is_zero() => {
       expect a.quantity.divided_by(b.quantity) fails :division_by_zero
       return none
     }
-    :divide => (a.quantity.divided_by(b.quantity), calculate(a.model, "÷", b.model))
-    :cap => (a.quantity.at_most(b.quantity), lesser(a.model, b.model))
-    :minimum => (a.quantity.at_least(b.quantity), greater(a.model, b.model))
-    :round => (a.quantity.rounded(places, move.rounding), round(a.model, places, move.rounding))
+    :divide => (a.quantity.divided_by(b.quantity), "÷", calculate(a.model, "÷", b.model))
+    :cap => (a.quantity.at_most(b.quantity), "cap", lesser(a.model, b.model))
+    :minimum => (a.quantity.at_least(b.quantity), "minimum", greater(a.model, b.model))
+    :round => return @rounded(a, Int(move.b) % 5, move.rounding)
   }
 
-  Pair { quantity, model }
+  @pair(quantity, Event { action: :operation(word), operands: [a.at, b.at], value })
+}
+
+fn Run.rounded(edit self, pair: Pair, places: Size, rounding: Round) -> Pair {
+  @pair(pair.quantity.rounded(places, rounding), Event {
+    action: :operation("round {places} {rounding}"),
+    operands: [pair.at],
+    value: round(pair.model, places, rounding),
+  })
 }
 
 // Repeated squaring would outgrow memory, so a longer result is checked but isn't used again.
@@ -78,24 +103,51 @@ const max_bits = 400
 
 // Explains every `spacing`th result, counting back from the last.
 fn check_moves(moves: [Move], spacing: Int) {
-  var pairs: List<Pair> = [given(constant("3"), "3"), given(input("seven", "7"), "7")]
+  var run = Run {}
+  run.pairs = [run.given("3", none), run.given("7", Label { given: "seven", printed: "seven" })]
   for at, move in moves {
-    pair = make(move, pairs, label(at, at + move.a).given) else continue
+    pair = run.make(move, label(at, at + move.a)) else continue
     value = pair.quantity.value()
     expect value.numerator == pair.model.top and value.denominator == pair.model.bottom
     check_quantity("{pair.quantity}", pair.model)
     bits = value.numerator.magnitude.bit_length() + value.denominator.magnitude.bit_length()
-    if bits <= max_bits { pairs.push(pair) }
+    if bits <= max_bits { run.pairs.push(pair) }
   }
 
-  answers = pairs.reversed().chunks(spacing).map(chunk => chunk[0])
-  labels = List.filled_by(answers.size, at => label(moves.size + at, moves.size + at))
-  named = List.filled_by(answers.size, at => answers[at].quantity.named(labels[at].given))
-  known = check_explanation("{explain_all(named)}")
-  for at, answer in answers { expect known.get(labels[at].printed)?.exact == answer.model }
+  var answers = List<Pair>()
+  for at, pair in run.pairs.reversed().chunks(spacing).map(chunk => chunk[0]) {
+    answers.push(run.named(pair, label(moves.size + at, moves.size + at)))
+  }
+
+  known = check_explanation("{explain_all(answers.map(answer => answer.quantity))}")
+  run.history.check_mentions(answers.map(answer => answer.at), known)
 }
 
 test "any calculation checks by hand" (moves: List<Move>) { check_moves(moves, each(1, 1000)) }
+
+fn step(action: Action, a: u8, b: u8) -> Move { Move { action, a, b, rounding: :half_up } }
+
+// Each operation is tried on each two of these, and on each with itself.
+test "only what's trivial is folded, whatever the operands" {
+  (one, zero, negative) = (u8(1), u8(2), u8(5))  // These are positions in `numbers`.
+  operands = [
+    step(:divide, 0, 1),
+    step(:minus, 1, 1),  // This comes to 0, but isn't a constant.
+    step(:name, 0, 0),
+    step(:constant, 0, zero),
+    step(:constant, 0, one),
+    step(:constant, 0, negative),
+    step(:input, 0, zero),
+    step(:input, 0, one),
+  ]
+
+  action = each(Action.plus, :minus, :times, :divide, :cap, :minimum, :round)
+  for a in 0..10 {
+    for b in 0..10 {
+      check_moves(operands[..] + [step(action, u8(a), u8(b))], 1000)
+    }
+  }
+}
 
 // Generated lists are mostly short, and seldom build on their latest results as these do.
 test "long calculations check by hand" {

@@ -3,8 +3,12 @@
 import codec
 import ./school { Number, calculate, greater, lesser, order, places_in, read_number, round }
 
-// What the reader has worked out for a name, and the figure that the text gave for it.
-pub data Known { exact: Number, shown: Text }
+pub data Known {
+  exact: Number,      // This is what the reader has worked out for a name.
+  shown: Text,        // This is the figure that the text gave for it.
+  terms: List<Text>,  // These are the names and numbers in its formula.
+  operations: List<Text>,
+}
 
 // Returns what each name comes to. The names are masked.
 pub fn check_explanation(text: Str) -> Map<Text, Known> {
@@ -19,7 +23,12 @@ pub fn check_explanation(text: Str) -> Map<Text, Known> {
     for row in rows {
       [name, number] = row.split_text(" = ").list() else panic("not an input: {row}")
       expect not known.has(name)
-      known[name] = Known { exact: number_in(number), shown: number }
+      known[name] = Known {
+        exact: number_in(number),
+        shown: number,
+        terms: [number],
+        operations: [],
+      }
     }
   }
 
@@ -84,6 +93,7 @@ fn check_step(rows: [Str], edit known: Map<Text, Known>) {
   exact = evaluate(formula, known, edit names)
   by_hand = evaluate(numbers, Map(), edit figures)
   expect not known.has(name) and names.size == figures.size
+  expect names.size <= 12 and operations_in(numbers) == operations_in(formula)
 
   // Each number is its name's true value to the places shown, and looks as it did above.
   var are_all_exact = true
@@ -104,7 +114,19 @@ fn check_step(rows: [Str], edit known: Map<Text, Known>) {
   if formula.contains(", rounded") { expect sign == "=" }
   if formula.contains(", capped") { expect notes[0] == verdict("cap", 1, names, figures) }
   if formula.contains(", with a") { expect notes[0] == verdict("minimum", -1, names, figures) }
-  known[name] = Known { exact, shown: answer }
+  known[name] = Known { exact, shown: answer, terms: names, operations: operations_in(formula) }
+}
+
+// Each is a symbol, "cap", "minimum" or a rounding, such as "round 2 half_up".
+fn operations_in(line: Str) -> List<Text> {
+  words = line.cut_text(", ").1
+    else return line.split(' ')
+      .filter(word => word is "+" | "-" | "×" | "÷")
+      .map(word => Text(word))
+  if words.starts_with("capped at ") { return ["cap"] }
+  if words.starts_with("with a minimum of ") { return ["minimum"] }
+  (places, rounding) = rounding_in(words)
+  ["round {places} {rounding}"]
 }
 
 fn verdict(limit: Str, beyond: Int, names: [Text], figures: [Text]) -> Text {
@@ -134,9 +156,14 @@ fn evaluate(line: Str, known: Map<Text, Known>, edit terms: List<Text>) -> Numbe
     return greater(amount, arithmetic(minimum, known, edit terms))
   }
 
+  (places, rounding) = rounding_in(words)
+  round(amount, places, rounding)
+}
+
+fn rounding_in(words: Str) -> (Size, Round) {
   [to, how] = words.trim_prefix("rounded to ").split_text(" (").list() else panic("{words}")
   places = if to == "a whole number" { 0 } else { to.cut(' ').0.to_int() else panic("{to}") }
-  round(amount, places, match how {
+  rounding: Round = match how {
     "away from zero)" => :up
     "toward zero)" => :down
     "upward)" => :ceiling
@@ -145,7 +172,9 @@ fn evaluate(line: Str, known: Map<Text, Known>, edit terms: List<Text>) -> Numbe
     "halves toward zero)" => :half_down
     "halves to even)" => :half_even
     else => panic("unknown rounding: {how}")
-  })
+  }
+
+  (places, rounding)
 }
 
 // Splits at the last of the weakest operators that's outside parentheses.
