@@ -7,7 +7,7 @@ import big { Integer }
 import ./digits { usual_figure }
 import ./explanation { write_out }
 import ./figure { Figure }
-import ./fraction { Operator }
+import ./fraction { Operator, Ratio }
 import ./graph { flatten }
 import ./limit { Limit }
 import ./name { Name }
@@ -54,10 +54,16 @@ pub fn constant(number: Str) -> Quantity fails Problem {
 }
 
 // Returns a constant.
-pub fn from_int(number: Int) -> Quantity { from_figure(Figure.from_int(number)) }
+pub fn from_int(number: Int) -> Quantity {
+  claim result.ratio().equals(Ratio { top: number, bottom: 1 })
+
+  from_figure(Figure.from_int(number))
+}
 
 // Returns a constant that's shown with all of its type's places.
 pub fn from_decimal<D: Decimal>(number: D) -> Quantity {
+  claim result.is_units(number.units, D.places)
+
   from_figure(Figure { units: Integer.from_int(number.units), places: D.places })
 }
 
@@ -112,7 +118,7 @@ fn Quantity.apply(self, operator: Operator, other: Quantity) -> Quantity? {
 }
 
 spec fn Quantity.is_result_of(self, left: Quantity, operator: Operator, right: Quantity) -> Bool {
-  @node.exact.ratio().equals(left.node.exact.ratio().combined(operator, right.node.exact.ratio()))
+  @ratio().equals(left.ratio().combined(operator, right.ratio()))
 }
 
 // Returns the total of the terms, which is 0 if there are none.
@@ -161,14 +167,40 @@ pub fn Quantity.rounded(self, places: Size, rounding: Round) -> Quantity {
 }
 
 // Returns the exact answer.
-pub fn Quantity.value(self) -> Fraction { @node.exact }
+pub fn Quantity.value(self) -> Fraction {
+  claim result.ratio() == @ratio()
+
+  @node.exact
+}
+
+spec fn Quantity.ratio(self) -> Ratio { @node.exact.ratio() }
+
+// Whether this is exactly so many units in the last of these decimal places.
+spec fn Quantity.is_units(self, units: Int, places: Int) -> Bool {
+  @ratio().equals(Ratio { top: units, bottom: big.power(10, places) })
+}
 
 // Returns the answer as a Decimal, or none if it's too large or has more places than the type does.
 // It's never rounded here, where the explanation wouldn't show it.
 pub fn Quantity.to_decimal<D: Decimal>(self) -> D? {
-  number = Figure.of(@node.exact, D.places)
+  claim if result is some(decimal) { @is_units(decimal.units, D.places) }
+  claim every decimal: D {
+    if @is_units(decimal.units, D.places) { result == decimal }
+  }
+
+  D.units(try @to_units(D.places))
+}
+
+// This isn't generic, so that it's proved once, and not again for each type.
+fn Quantity.to_units(self, places: Size) -> Int? {
+  claim if result is some(units) { @is_units(units, places) }
+  claim every units in Int.min_value()..=Int.max_value() {
+    if @is_units(units, places) { result == units }
+  }
+
+  number = Figure.of(@node.exact, places)
   if not number.is_exactly(@node.exact) { return none }
-  D.units(try number.units.to_int())
+  number.units.to_int()
 }
 
 // Shows how this quantity was reached. If it has no name, it's called "answer". This fails if two

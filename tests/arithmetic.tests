@@ -1,6 +1,9 @@
 import showwork { constant, from_decimal, from_int, input, product, sum }
 
+type Yen = Decimal(0)
 type Usd = Decimal(2)
+type Rate = Decimal(4)
+type Ether = Decimal(18)
 
 test "nothing is lost along the way" {
   expect input("a", "0.1").plus(input("b", "0.2")).value() == constant("0.3").value()
@@ -42,8 +45,25 @@ test "later steps use the rounded value" {
   expect share.times(from_int(3)).to_decimal<Usd>() == 99.99
 }
 
-test "a Decimal comes back as it went in" (cents: Int) {
-  expect from_decimal(Usd.units(cents)).to_decimal<Usd>() == Usd.units(cents)
+fn check_decimal<D: Decimal>(number: D) {
+  quantity = from_decimal(number)
+  expect "{quantity}" == number.text()
+  expect quantity.value() == constant(number.text()).value()
+  expect quantity.to_decimal<D>() == number
+}
+
+test "a Decimal keeps its value and its places, and comes back as it went in" (units: Int) {
+  check_decimal(Yen.units(units))
+  check_decimal(Usd.units(units))
+  check_decimal(Rate.units(units))
+  check_decimal(Ether.units(units))
+}
+
+test "an answer can go into a Decimal with other places, if it fits" {
+  amount = constant("12.50")
+  expect amount.to_decimal<Rate>() == 12.5
+  expect amount.to_decimal<Yen>() is none
+  expect amount.to_decimal<Ether>() is none
 }
 
 test "an answer that a Decimal can't hold isn't rounded to fit" {
