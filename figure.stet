@@ -1,7 +1,8 @@
 // Decimal numbers as a reader sees them, where 18.40 and 18.4 are different figures.
 
+part proofs/figure
+
 import big { Integer }
-import decimal
 import ./fraction { Fraction, Ratio }
 
 // `units` counts in the last place, so 18.40 has 1840 units and 2 places.
@@ -17,6 +18,30 @@ internal spec fn Figure.is_rounding_of(self, value: Fraction, rounding: Round) -
   big.is_rounded_quotient(@units.value(), scaled, value.denominator.value(), rounding)
 }
 
+// Whether the text has only digits, apart from one point at most and a sign at its start.
+internal spec fn is_plain_decimal(text: [u8]) -> Bool {
+  text.any(c => c.is_digit())
+    and text.count_of('.') <= 1
+    and every at, c in text { c.is_digit() or c == '.' or (at == 0 and c is '+' | '-') }
+}
+
+// What a reader takes a plain decimal to mean.
+internal spec fn written_ratio(text: [u8]) -> Ratio {
+  magnitude = value_of_digits(text.filter(c => c.is_digit()), 10)
+  Ratio {
+    top: if text.first() == '-' { -magnitude } else { magnitude },
+    bottom: big.power(10, written_places(text)),
+  }
+}
+
+spec fn written_places(text: [u8]) -> Int {
+  if text.find('.') is some(point) { text.size - point - 1 } else { 0 }
+}
+
+internal spec fn Figure.is_written_as(self, text: [u8]) -> Bool {
+  is_plain_decimal(text) and @places == written_places(text) and @ratio() == written_ratio(text)
+}
+
 fn power_of_ten(places: Size) -> Integer {
   claim result.value() == big.power(10, places)
 
@@ -30,12 +55,23 @@ internal fn Figure.from_int(number: Int) -> Figure {
 // Reads a plain decimal, such as "-18.40". An exponent is refused, since a few bytes such as
 // "1e9999999999" would stand for more digits than memory holds.
 internal fn Figure.read(text: Str) -> Figure? {
-  if text.has('e') or text.has('E') { return none }
-  written = try decimal.split(text)
-  digits = written.digits()
+  claim (result is not none) == is_plain_decimal(text)
+  claim if result is some(figure) { figure.is_written_as(text) }
+
+  is_negative = text.starts_with("-")
+  sign_size = if is_negative or text.starts_with("+") { 1 } else { 0 }
+  (whole, after_point) = text[sign_size..].cut('.')
+  fraction = after_point else ""
+  digits = whole + fraction
+  proof read_in_parts(
+    text,
+    text.bytes[..sign_size],
+    whole,
+    if after_point is none { "" } else { "." },
+    fraction,
+  )
   magnitude = try big.Nat.parse_decimal(digits, digits.size)
-  units = Integer.from_sign_and_magnitude(written.is_negative, magnitude)
-  Figure { units, places: written.fraction.size }
+  Figure { units: Integer.from_sign_and_magnitude(is_negative, magnitude), places: fraction.size }
 }
 
 internal fn Figure.of(value: Fraction, places: Size, rounding: Round = :half_up) -> Figure {

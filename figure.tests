@@ -1,3 +1,5 @@
+import decimal
+
 fn figure(text: Str) -> Figure { Figure.read(text) else panic("not a number: {text}") }
 
 test "a figure prints as it was written" {
@@ -12,6 +14,16 @@ test "loose spellings are tidied" {
 
 test "only plain decimals are read" {
   expect Figure.read(each("", ".", "-", "1,000", " 1", "1.2.3", "1/3", "NaN", "1e3", "1E3")) is none
+}
+
+test "short texts are read as the standard library reads them" {
+  var texts: List<Text> = [""]
+  for _ in 0..5 {
+    texts = texts.flat_map(text => ["0", "7", "+", "-", ".", "٣"].map(next => "{text}{next}"))
+    for text in texts {
+      expect Figure.read(text)?.places == decimal.split(text)?.fraction.size
+    }
+  }
 }
 
 test "a figure's length has no limit" {

@@ -6,7 +6,7 @@ pub module
 import big { Integer }
 import ./digits { usual_figure }
 import ./explanation { write_out }
-import ./figure { Figure }
+import ./figure { Figure, is_plain_decimal, written_ratio }
 import ./fraction { Operator, Ratio }
 import ./graph { flatten }
 import ./limit { Limit }
@@ -46,10 +46,18 @@ pub Quantity is Shown {
 }
 
 // Returns a given number, such as "-18.40", with a name.
-pub fn input(name: Str, number: Str) -> Quantity fails Problem { constant(number).named(name) }
+pub fn input(name: Str, number: Str) -> Quantity fails Problem {
+  claim succeeds == (is_plain_decimal(number) and Name.read(name) is not none)
+  claim if succeeds { result.ratio().equals(written_ratio(number)) }
+
+  constant(number).named(name)
+}
 
 // Returns a number with no name, which formulas show as itself. To make it an input, call `named`.
 pub fn constant(number: Str) -> Quantity fails Problem {
+  claim succeeds == is_plain_decimal(number)
+  claim if succeeds { result.ratio().equals(written_ratio(number)) }
+
   from_figure(Figure.read(number) else fail Problem.not_a_number(number))
 }
 
@@ -73,7 +81,10 @@ fn from_figure(number: Figure) -> Quantity {
 
 // Returns the same number with a name.
 pub fn Quantity.named(self, text: Str) -> Quantity fails Problem {
-  claim if succeeds { result.value() == @value() }
+  claim succeeds == (Name.read(text) is not none)
+  claim if succeeds {
+    result.value() == @value() and result.node.name() == Name.read(text)
+  }
 
   label = Name.read(text) else fail Problem.bad_name(text)
   if @node.kind is :constant {

@@ -1,0 +1,38 @@
+part of figure
+
+// What a text means, given its sign, the parts on each side of its first point, and that point.
+proof fn read_in_parts(text: [u8], sign: [u8], whole: [u8], point: [u8], fraction: [u8]) {
+  require text == sign + whole + point + fraction, not whole.has('.')
+  require sign == text[..if text.first() is some('+' | '-') { 1 } else { 0 }]
+  require point == "." or point.size + fraction.size == 0
+
+  spec digits = whole + fraction
+  claim is_plain_decimal(text) == (digits.size > 0 and every c in digits { c.is_digit() })
+  claim written_places(text) == fraction.size
+  claim if is_plain_decimal(text) { text.filter(c => c.is_digit()) == digits }
+
+  start = sign.size + whole.size + point.size
+  prove every at, c in whole { text[sign.size + at] == c }
+  prove every at, c in fraction { text[start + at] == c }
+  prove text.count_of('.') == point.size + fraction.count_of('.')
+  prove text.filter(c => c.is_digit()) == digits.filter(c => c.is_digit())
+  if point.size > 0 {
+    prove text[sign.size + whole.size] == '.'
+    prove text.find('.') == sign.size + whole.size
+  }
+
+  if is_plain_decimal(text) {
+    prove not fraction.has('.')
+    prove every c in whole { c.is_digit() }
+    prove every c in fraction { c.is_digit() }
+    prove every c in digits { c.is_digit() }
+    filter_all(digits, c => c.is_digit())
+  }
+
+  if digits.size > 0 and every c in digits { c.is_digit() } {
+    prove every at, c in whole { digits[at] == c }
+    prove every at, c in fraction { digits[whole.size + at] == c }
+    prove not fraction.has('.')
+    prove text[if whole.size > 0 { sign.size } else { start }].is_digit()
+  }
+}
