@@ -43,6 +43,8 @@ internal fn choose_digits(drafts: [Draft]) -> List<Working?> {
 
 // Returns the figure for a number that no later step depends on.
 internal fn usual_figure(node: Node) -> Figure {
+  claim result.is_rounding_of(node.exact, :half_up)
+
   Figure.of(node.exact, fitted(node, first_places(node)))
 }
 

@@ -6,7 +6,7 @@ pub module
 import big { Integer }
 import ./digits { usual_figure }
 import ./explanation { write_out }
-import ./figure { Figure, is_plain_decimal, written_ratio }
+import ./figure { Figure, is_plain_decimal, is_rounded_text, written_ratio }
 import ./fraction { Operator, Ratio }
 import ./graph { flatten }
 import ./limit { Limit }
@@ -40,9 +40,18 @@ pub type Quantity { internal node: Frozen<Node> }
 // Prints as "59.70", or as "≈ 3.333" if that isn't exact.
 pub Quantity is Shown {
   fn text(self) -> Text {
+    claim @is_printed_as(result)
+
     shown = usual_figure(@node)
     if shown.is_exactly(@node.exact) { "{shown}" } else { "≈ {shown}" }
   }
+}
+
+// No digit is wrong, and the mark is there just when the number isn't exact.
+spec fn Quantity.is_printed_as(self, text: [u8]) -> Bool {
+  is_marked = text.starts_with("≈ ")
+  number = if is_marked { text["≈ ".size..] } else { text }
+  is_rounded_text(number, @node.exact) and is_marked != written_ratio(number).equals(@ratio())
 }
 
 // Returns a given number, such as "-18.40", with a name.

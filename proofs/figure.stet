@@ -36,3 +36,38 @@ proof fn read_in_parts(text: [u8], sign: [u8], whole: [u8], point: [u8], fractio
     prove text[if whole.size > 0 { sign.size } else { start }].is_digit()
   }
 }
+
+proof fn leading_zeros_add_nothing(count: Int, digits: [u8]) {
+  claim value_of_digits(repeated_byte('0', count) + digits, 10) == value_of_digits(digits, 10)
+  decreases (digits.size, max(count, 0))
+
+  zeros = repeated_byte('0', count)
+  if digits.size > 0 {
+    leading_zeros_add_nothing(count, digits[..digits.size - 1])
+    prove (zeros + digits)[..zeros.size + digits.size - 1] == zeros + digits[..digits.size - 1]
+  } else if count > 0 {
+    leading_zeros_add_nothing(count - 1, digits)
+    prove (zeros + digits)[..count - 1] == repeated_byte('0', count - 1) + digits
+  }
+}
+
+// A figure's padded digits spell it, once they have its sign and its point.
+proof fn digits_spell(figure: Figure, digits: [u8]) {
+  require digits == decimal(figure.units.magnitude.value()).pad_start(figure.places + 1, '0')
+  require digits.size > figure.places
+
+  spec sign = if figure.units.negative { "-".bytes } else { "".bytes }
+  spec whole = digits[..digits.size - figure.places]
+  spec point = if figure.places == 0 { "".bytes } else { ".".bytes }
+  spec fraction = digits[digits.size - figure.places..]
+  claim figure.is_written_as(sign + whole + point + fraction)
+
+  text = sign + whole + point + fraction
+  magnitude = figure.units.magnitude.value()
+  decimal_back(magnitude)
+  leading_zeros_add_nothing(figure.places + 1 - decimal(magnitude).char_count(), decimal(magnitude))
+  prove every c in digits { c.is_digit() }
+  prove whole + fraction == digits
+  prove text[sign.size] == digits[0]
+  read_in_parts(text, sign, whole, point, fraction)
+}
