@@ -3,6 +3,8 @@
 
 pub module
 
+part proofs/showwork
+
 import big { Integer }
 import ./digits { usual_figure }
 import ./explanation { write_out }
@@ -143,16 +145,38 @@ spec fn Quantity.is_result_of(self, left: Quantity, operator: Operator, right: Q
 
 // Returns the total of the terms, which is 0 if there are none.
 pub fn sum(terms: [Quantity]) -> Quantity {
+  claim result.ratio().equals(all_combined(0, :plus, terms))
+
   var total = from_int(0)
-  for term in terms { total = total.plus(term) }
+  for at, term in terms {
+    invariant total.ratio().equals(all_combined(0, :plus, terms[..at]))
+
+    proof one_more_combined(0, :plus, terms, at, total.ratio())
+    total = total.plus(term)
+  }
+
   total
 }
 
 // Returns the product of the factors, which is 1 if there are none.
 pub fn product(factors: [Quantity]) -> Quantity {
+  claim result.ratio().equals(all_combined(1, :times, factors))
+
   var total = from_int(1)
-  for factor in factors { total = total.times(factor) }
+  for at, factor in factors {
+    invariant total.ratio().equals(all_combined(1, :times, factors[..at]))
+
+    proof one_more_combined(1, :times, factors, at, total.ratio())
+    total = total.times(factor)
+  }
+
   total
+}
+
+// Combines `start` with each quantity in turn.
+spec fn all_combined(start: Int, operator: Operator, quantities: [Quantity]) -> Ratio {
+  last = quantities.last() else return Ratio { top: start, bottom: 1 }
+  all_combined(start, operator, quantities[..quantities.size - 1]).combined(operator, last.ratio())
 }
 
 // Returns the lesser of this amount and the cap.

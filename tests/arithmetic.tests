@@ -29,6 +29,15 @@ test "a sum or a product takes any number of quantities" {
   expect "{sum([]).value()} {product([]).value()}" == "0 1"
 }
 
+test "a sum and a product take in every term" (numbers: List<i8>) {
+  quarters = numbers.map(number => from_int(number).divided_by(from_int(4)))
+  expect sum(quarters).times(from_int(4)).value() == from_int(numbers.sum(n => Int(n))).value()
+
+  var expected = 1
+  for number in numbers.first_items(8) { expected *= number }
+  expect product(numbers.first_items(8).map(n => from_int(n))).value() == from_int(expected).value()
+}
+
 test "a cap takes the lesser side, and a minimum the greater" (a: Int, b: Int) {
   expect from_int(a).at_most(from_int(b)).value() == from_int(min(a, b)).value()
   expect from_int(a).at_least(from_int(b)).value() == from_int(max(a, b)).value()
