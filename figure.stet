@@ -18,6 +18,11 @@ internal spec fn Figure.is_rounding_of(self, value: Fraction, rounding: Round) -
   big.is_rounded_quotient(@units.value(), scaled, value.denominator.value(), rounding)
 }
 
+// Whether this many places show a value exactly.
+internal spec fn fits_in(value: Fraction, places: Size) -> Bool {
+  value.numerator.value() * big.power(10, places) % value.denominator.value() == 0
+}
+
 // Whether the text has only digits, apart from one point at most and a sign at its start.
 internal spec fn is_plain_decimal(text: [u8]) -> Bool {
   text.any(c => c.is_digit())
@@ -95,9 +100,15 @@ internal fn Figure.of(value: Fraction, places: Size, rounding: Round = :half_up)
 }
 
 internal fn Figure.value(self) -> Fraction {
-  claim result.ratio().equals(@ratio())
+  claim result.ratio().equals(@ratio()) and fits_in(result, @places)
 
-  Fraction.of(@units, power_of_ten(@places))
+  value = Fraction.of(@units, power_of_ten(@places))
+  proof exact_division(
+    value.numerator.value() * big.power(10, @places),
+    value.denominator.value(),
+    @units.value(),
+  )
+  value
 }
 
 internal fn round(value: Fraction, places: Size, rounding: Round) -> Fraction {

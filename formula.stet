@@ -119,16 +119,8 @@ fn Expression.by_hand(self, figures: [Figure]) -> Fraction? {
 internal spec fn Formula.comes_to(self, figures: [Figure], outcome: Fraction) -> Bool {
   match self {
     :arithmetic(expression) => outcome.ratio().equals(expression.ratio(figures))
-    :limited(limit) => figures.size >= 2 and {
-      amount = figures[0].ratio()
-      bound = figures[1].ratio()
-      is_beyond = match limit {
-        :cap => bound.is_below(amount)
-        :minimum => amount.is_below(bound)
-      }
-
-      outcome.ratio().equals(if is_beyond { bound } else { amount })
-    }
+    :limited(limit) => figures.size >= 2
+      and outcome.ratio().equals(limit.outcome(figures[0].ratio(), figures[1].ratio()))
     :rounded(places, rounding) =>
       figures.size >= 1 and figure.rounds_to(figures[0].ratio(), places, rounding, outcome.ratio())
   }

@@ -1,6 +1,6 @@
 // Caps and minimums.
 
-import ./fraction { Fraction }
+import ./fraction { Fraction, Ratio }
 
 internal type Limit = cap | minimum
 
@@ -10,4 +10,14 @@ internal fn Limit.applies(self, amount: Fraction, bound: Fraction) -> Bool {
     :cap => amount.compare(bound) > 0
     :minimum => amount.compare(bound) < 0
   }
+}
+
+// What an amount comes to under this limit.
+internal spec fn Limit.outcome(self, amount: Ratio, bound: Ratio) -> Ratio {
+  is_beyond = match self {
+    :cap => bound.is_below(amount)
+    :minimum => amount.is_below(bound)
+  }
+
+  if is_beyond { bound } else { amount }
 }

@@ -1,6 +1,7 @@
 // The record of a calculation: each operation, with its exact result and the operations it used.
 
 import sha256 { Sha256 }
+import ./figure { fits_in, rounds_to }
 import ./fraction { Fraction, Operator }
 import ./limit { Limit }
 import ./name { Name }
@@ -24,6 +25,21 @@ internal type Node {
   pub readonly min_places: Size,  // Zeros are added up to here, so that money shows as 25.00.
   pub readonly digest: Digest,
 }
+  // The history is true: each value is what its operation gives.
+  claim @kind.gives(@operands, @exact, @min_places)
+
+spec fn Kind.gives(self, operands: [Frozen<Node>], value: Fraction, places: Size) -> Bool {
+  match (self, operands) {
+    (:constant | :input(_), []) => fits_in(value, places)
+    (:named(_), [a]) => value == a.exact
+    (:arithmetic(operator), [a, b]) =>
+      value.ratio().equals(a.exact.ratio().combined(operator, b.exact.ratio()))
+    (:limited(limit), [a, b]) =>
+      value.ratio().equals(limit.outcome(a.exact.ratio(), b.exact.ratio()))
+    (:rounded(to, rounding), [a]) => rounds_to(a.exact.ratio(), to, rounding, value.ratio())
+    else => false
+  }
+}
 
 internal fn record(
   take kind: Kind,
@@ -31,6 +47,8 @@ internal fn record(
   take exact: Fraction,
   min_places: Size,
 ) -> Frozen<Node> {
+  proved require kind.gives(operands, exact, min_places)
+
   var hash = Sha256.new()
   hash.add("{kind}\n{min_places}\n")
   if operands.is_empty() { hash.add("{exact}") }
