@@ -27,6 +27,10 @@ internal spec fn Ratio.equals(self, other: Ratio) -> Bool {
   @bottom != 0 and other.bottom != 0 and @top * other.bottom == other.top * @bottom
 }
 
+internal spec fn Ratio.is_whole(self, number: Int) -> Bool {
+  @bottom != 0 and @top == number * @bottom
+}
+
 // This is only meant for ratios whose bottoms are positive.
 internal spec fn Ratio.is_below(self, other: Ratio) -> Bool {
   @top * other.bottom < other.top * @bottom
@@ -111,4 +115,13 @@ internal proof fn equal_operands(operator: Operator, a: Ratio, b: Ratio, c: Rati
 internal proof fn order_carries(a: Ratio, b: Ratio, c: Ratio, d: Ratio) {
   require a.equals(c), b.equals(d), a.bottom > 0, b.bottom > 0, c.bottom > 0, d.bottom > 0
   claim a.is_below(b) == c.is_below(d)
+}
+
+// Adding 0 or multiplying by 1 changes nothing.
+internal proof fn neutral_operands(operator: Operator, a: Ratio, b: Ratio, outcome: Ratio) {
+  require outcome.equals(a.combined(operator, b))
+
+  spec neutral = if operator is :plus | :minus { 0 } else { 1 }
+  claim if b.is_whole(neutral) { a.equals(outcome) }
+  claim if a.is_whole(neutral) and operator is :plus | :times { b.equals(outcome) }
 }

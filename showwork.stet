@@ -74,7 +74,7 @@ pub fn constant(number: Str) -> Quantity fails Problem {
 
 // Returns a constant.
 pub fn from_int(number: Int) -> Quantity {
-  claim result.ratio().equals(Ratio { top: number, bottom: 1 })
+  claim result.ratio().is_whole(number)
 
   from_figure(Figure.from_int(number))
 }
