@@ -12,6 +12,8 @@ internal spec fn Figure.ratio(self) -> Ratio {
   Ratio { top: @units.value(), bottom: big.power(10, @places) }
 }
 
+internal spec fn ratios_of(figures: [Figure]) -> [Ratio] { figures.map(figure => figure.ratio()) }
+
 // Whether this figure is `value`, rounded to the figure's places as `rounding` says.
 internal spec fn Figure.is_rounding_of(self, value: Fraction, rounding: Round) -> Bool {
   scaled = value.numerator.value() * big.power(10, @places)

@@ -1,6 +1,6 @@
 // The formula of one step: how it's written, and what a reader gets by working it out.
 
-import ./figure { Figure }
+import ./figure { Figure, ratios_of }
 import ./fraction { Fraction, Operator, Ratio }
 import ./limit { Limit }
 
@@ -68,7 +68,7 @@ table needs_parentheses(outer: Operator, inner: Operator, side: Side) -> Bool {
 
 // Returns what these figures give, or none if they divide by zero.
 internal fn Formula.by_hand(self, figures: [Figure]) -> Fraction? {
-  claim if result is some(outcome) { @comes_to(figures, outcome) }
+  claim if result is some(outcome) { @comes_to(ratios_of(figures), outcome) }
 
   match self {
     :arithmetic(expression) => expression.by_hand(figures)
@@ -99,7 +99,7 @@ internal fn Formula.by_hand(self, figures: [Figure]) -> Fraction? {
 }
 
 fn Expression.by_hand(self, figures: [Figure]) -> Fraction? {
-  claim if result is some(outcome) { outcome.ratio().equals(@ratio(figures)) }
+  claim if result is some(outcome) { outcome.ratio().equals(@ratio(ratios_of(figures))) }
 
   match self {
     :operand(at) => figures[at].value()
@@ -107,33 +107,40 @@ fn Expression.by_hand(self, figures: [Figure]) -> Fraction? {
       a = try left.by_hand(figures)
       b = try right.by_hand(figures)
       outcome = try a.apply(operator, b)
-      spec x = left.ratio(figures)
-      spec y = right.ratio(figures)
+      spec x = left.ratio(ratios_of(figures))
+      spec y = right.ratio(ratios_of(figures))
       proof fraction.equal_operands(operator, a.ratio(), b.ratio(), x, y)
       outcome
     }
   }
 }
 
-// Whether "formula = outcome" is exactly true of these figures.
-internal spec fn Formula.comes_to(self, figures: [Figure], outcome: Fraction) -> Bool {
+// Whether "formula = outcome" is exactly true of these operands.
+internal spec fn Formula.comes_to(self, operands: [Ratio], outcome: Fraction) -> Bool {
   match self {
-    :arithmetic(expression) => outcome.ratio().equals(expression.ratio(figures))
-    :limited(limit) => figures.size >= 2
-      and outcome.ratio().equals(limit.outcome(figures[0].ratio(), figures[1].ratio()))
+    :arithmetic(expression) => outcome.ratio().equals(expression.ratio(operands))
+    :limited(limit) =>
+      operands.size >= 2 and outcome.ratio().equals(limit.outcome(operands[0], operands[1]))
     :rounded(places, rounding) =>
-      figures.size >= 1 and figure.rounds_to(figures[0].ratio(), places, rounding, outcome.ratio())
+      operands.size >= 1 and figure.rounds_to(operands[0], places, rounding, outcome.ratio())
   }
 }
 
-spec fn Expression.ratio(self, figures: [Figure]) -> Ratio {
+internal spec fn Expression.ratio(self, operands: [Ratio]) -> Ratio {
   match self {
-    :operand(at) => if at < figures.size {
-      figures[at].ratio()
-    } else {
-      Ratio { top: 0, bottom: 0 }
-    }
+    :operand(at) => operands.get(at) else Ratio { top: 0, bottom: 0 }
     :operation(operator, left, right) =>
-      left.ratio(figures).combined(operator, right.ratio(figures))
+      left.ratio(operands).combined(operator, right.ratio(operands))
+  }
+}
+
+// Operands that are added later don't change an expression that already has a value.
+internal proof fn later_operands_are_unused(expression: Expression, fewer: [Ratio], more: [Ratio]) {
+  require fewer.is_prefix_of(more), expression.ratio(fewer).bottom != 0
+  claim expression.ratio(more) == expression.ratio(fewer)
+
+  if expression is :operation(_, left, right) {
+    later_operands_are_unused(left, fewer, more)
+    later_operands_are_unused(right, fewer, more)
   }
 }

@@ -2,8 +2,8 @@
 // folded into the formula that uses them.
 
 import ./formula { Expression, Formula }
-import ./fraction { Operator }
-import ./graph { Entry, Id }
+import ./fraction { Operator, Ratio }
+import ./graph { Entry, Id, are_linked }
 import ./name { Name }
 import ./node { Kind, Node }
 
@@ -14,17 +14,44 @@ const max_numbers = 12
 internal data Operand { node: Frozen<Node>, step: Size? }
 
 // A step whose digits are yet to be chosen. An input has no formula.
-internal data Draft { name: Name, node: Frozen<Node>, formula: Formula?, operands: List<Operand> }
+internal type Draft {
+  pub readonly name: Name,
+  pub readonly node: Frozen<Node>,
+  pub readonly formula: Formula?,
+  pub readonly operands: List<Operand>,
+}
+  // The formula, worked out on its true operands, gives the quantity that the step is named for.
+  claim match @formula {
+    some(formula) => formula.comes_to(@true_operands(), @node.exact)
+    none => @node.kind is :input(_)
+  }
+  claim if @node.name() is some(given) { @name == given }
+
+internal spec fn Draft.true_operands(self) -> [Ratio] {
+  @operands.map(operand => operand.node.exact.ratio())
+}
 
 internal fn outline(entries: [Entry]) -> List<Draft> {
+  proved require are_linked(entries)
+
   // Every result is explained before it's used.
-  claim every at, draft in result { draft.only_uses_steps_before(at) }
+  claim every at, draft in result { draft.only_uses_steps_in(result[..at]) }
+
+  // Each input and named result has one step.
+  claim result.filter_map(draft => draft.node.name())
+    == entries.filter_map(entry => entry.node.name())
 
   uses = count_uses(entries)
   has_step = choose_steps(entries, uses)
   var namer = Namer.new(entries, uses), drafts = List<Draft>(), positions = Map<Id, Size>()
   for id, entry in entries {
-    invariant every _, position in positions { position < drafts.size }
+    invariant every each, position in positions {
+      each < id and position < drafts.size and identical(drafts[position].node, entries[each].node)
+    }
+
+    invariant every at, draft in drafts { draft.only_uses_steps_in(drafts[..at]) }
+    invariant drafts.filter_map(draft => draft.node.name())
+      == entries[..id].filter_map(each => each.node.name())
 
     if not has_step[id] { continue }
     var used = List<Id>()
@@ -34,6 +61,7 @@ internal fn outline(entries: [Entry]) -> List<Draft> {
       Operand { node, step: if node.kind is :constant { none } else { positions[each] } }
     })
 
+    prove operands.map(operand => operand.node.exact.ratio()) == values_of(used, entries)
     name = entry.node.name() else namer.make_up(id)
     positions[id] = drafts.size
     drafts.push(Draft { name, node: entry.node, formula, operands })
@@ -42,10 +70,10 @@ internal fn outline(entries: [Entry]) -> List<Draft> {
   drafts
 }
 
-spec fn Draft.only_uses_steps_before(self, position: Int) -> Bool {
+spec fn Draft.only_uses_steps_in(self, earlier: [Draft]) -> Bool {
   every operand in @operands {
     match operand.step {
-      some(step) => step < position
+      some(step) => step < earlier.size and identical(earlier[step].node, operand.node)
       none => operand.node.kind is :constant
     }
   }
@@ -61,6 +89,8 @@ fn count_uses(entries: [Entry]) -> List<Int> {
 }
 
 fn choose_steps(entries: [Entry], uses: [Int]) -> List<Bool> {
+  claim gives_names_steps(entries, result)
+
   var has_step = List.filled(entries.size, false)
   var numbers = List.filled(entries.size, 1)  // How many an entry adds to a formula that uses it.
   for id, entry in entries {
@@ -87,6 +117,11 @@ fn choose_steps(entries: [Entry], uses: [Int]) -> List<Bool> {
   has_step
 }
 
+spec fn gives_names_steps(entries: [Entry], has_step: [Bool]) -> Bool {
+  has_step.size == entries.size
+    and every id, entry in entries { has_step[id] or entry.node.name() is none }
+}
+
 // Whether one operation can be written inside the formula of another that uses it.
 table can_fold(inner: Kind, outer: Kind) -> Bool {
   :arithmetic(_) | :arithmetic(_) => true
@@ -96,6 +131,13 @@ table can_fold(inner: Kind, outer: Kind) -> Bool {
 
 // Returns an entry's formula, and adds its operands to `used`.
 fn formula_of(entry: Entry, entries: [Entry], has_step: [Bool], edit used: List<Id>) -> Formula? {
+  proved require are_linked(entries), entry.is_linked(entries, entries.size)
+  proved require gives_names_steps(entries, has_step), used.is_empty()
+  claim match result {
+    some(formula) => formula.comes_to(values_of(used, entries), entry.node.exact)
+    none => entry.node.kind is :input(_)
+  }
+
   is_folded = entry.node.kind is :named(_) and not has_step[entry.operands[0]]
   top = if is_folded { entries[entry.operands[0]] } else { entry }
   match top.node.kind {
@@ -124,16 +166,46 @@ fn operation(
   has_step: [Bool],
   edit used: List<Id>,
 ) -> Expression {
-  sides = entry.operands.map(id => {
-    if entries[id].node.kind is :arithmetic(inner) and not has_step[id] {
-      return operation(inner, entries[id], entries, has_step, edit used)
-    }
+  proved require are_linked(entries), entry.is_linked(entries, entries.size)
+  proved require entry.node.kind == :arithmetic(operator)
+  claim (old used).is_prefix_of(used)
+  claim entry.node.exact.ratio().equals(result.ratio(values_of(used, entries)))
 
-    used.push(id)
-    Expression.operand(used.size - 1)
-  })
+  left = side(entry.operands[0], entries, has_step, edit used)
+  spec so_far = values_of(used, entries)
+  right = side(entry.operands[1], entries, has_step, edit used)
+  proof {
+    values = values_of(used, entries)
+    prove so_far.is_prefix_of(values)
+    formula.later_operands_are_unused(left, so_far, values)
+    fraction.equal_operands(
+      operator,
+      entry.node.operands[0].exact.ratio(),
+      entry.node.operands[1].exact.ratio(),
+      left.ratio(values),
+      right.ratio(values),
+    )
+  }
 
-  :operation(operator, sides[0], sides[1])
+  :operation(operator, left, right)
+}
+
+// Returns one side of an operation, which is folded in unless it has a step of its own.
+fn side(id: Id, entries: [Entry], has_step: [Bool], edit used: List<Id>) -> Expression {
+  proved require are_linked(entries), id < entries.size
+  claim (old used).is_prefix_of(used)
+  claim entries[id].node.exact.ratio().equals(result.ratio(values_of(used, entries)))
+
+  if entries[id].node.kind is :arithmetic(operator) and not has_step[id] {
+    return operation(operator, entries[id], entries, has_step, edit used)
+  }
+
+  used.push(id)
+  :operand(used.size - 1)
+}
+
+spec fn values_of(ids: [Id], entries: [Entry]) -> [Ratio] {
+  ids.map(id => entries.get(id)?.node.exact.ratio() else Ratio { top: 0, bottom: 0 })
 }
 
 // Names the steps that the program didn't.

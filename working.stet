@@ -1,7 +1,7 @@
 // The numbers that one step displays. Only numbers that check by hand can be put in a Working, so
 // the search for digits has no way to print a wrong step.
 
-import ./figure { Figure }
+import ./figure { Figure, ratios_of }
 import ./formula { Formula }
 import ./fraction { Fraction }
 
@@ -19,7 +19,8 @@ internal type Working {
   claim @answer_figure.is_rounding_of(@answer, :half_up)
 
   // A reader who works from the displayed operands gets the displayed answer.
-  claim @formula.comes_to(@figures, @by_hand) and @answer_figure.is_rounding_of(@by_hand, :half_up)
+  claim @formula.comes_to(ratios_of(@figures), @by_hand)
+    and @answer_figure.is_rounding_of(@by_hand, :half_up)
 
   // That reader also sees which side of a limit applies.
   claim if @formula is :limited(_) {
