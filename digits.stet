@@ -25,13 +25,20 @@ const max_carried_digits = 15
 
 // Returns the numbers of each step, or none for an input.
 internal fn choose_digits(drafts: [Draft]) -> List<Working?> {
+  claim result.size == drafts.size
+    and every at, draft in drafts { is_working_of(result[at], draft) }
+
   var wanted = Wanted.at_first(drafts)
 
   // More digits for one step can upset another that has the same operand, so this is repeated until
   // nothing changes. It ends, since digits are only added, and only up to `max_carried_digits`.
   loop {
     var workings = List<Working?>(), is_settled = true
-    for draft in reverse drafts {
+    for at, draft in reverse drafts {
+      invariant workings.size == drafts.size - at and every done, working in workings {
+        is_working_of(working, drafts[drafts.size - 1 - done])
+      }
+
       working = draft.formula.map(formula => search(draft, formula, wanted))
       if working is some(found) and wanted.carry_back(found) { is_settled = false }
       workings.push(working)
@@ -39,6 +46,14 @@ internal fn choose_digits(drafts: [Draft]) -> List<Working?> {
 
     if is_settled { return workings.reversed() }
   }
+}
+
+// Whether these numbers are for this step's formula, and for its true operands and result.
+internal spec fn is_working_of(numbers: Working?, draft: Draft) -> Bool {
+  working = numbers else return draft.formula is none
+  draft.formula == working.formula
+    and working.answer == draft.node.exact
+    and working.operands == draft.operands.map(operand => operand.node.exact)
 }
 
 // Returns the figure for a number that no later step depends on.
@@ -108,6 +123,8 @@ fn fitted(node: Node, wanted: Size) -> Size {
 // displayed operands close in on the true ones, and a true value that lies on a boundary of
 // rounding has a last digit, so it's eventually displayed exactly.
 fn search(draft: Draft, formula: Formula, wanted: Wanted) -> Working {
+  claim if draft.formula == formula { is_working_of(result, draft) }
+
   values = draft.operands.map(operand => operand.node.exact)
   answer_places = wanted.places_of(draft.node)
   var places = draft.operands.map(operand => wanted.places_of(operand.node)), added = 0

@@ -1,8 +1,8 @@
 // The worked explanation, as data and as plain text.
 
 import unicode
-import ./digits { choose_digits }
-import ./figure { Figure }
+import ./digits { choose_digits, is_working_of }
+import ./figure { Figure, is_rounded_text, written_ratio }
 import ./limit { Limit }
 import ./outline { Draft }
 import ./working { Working }
@@ -24,23 +24,64 @@ pub table Sign  | symbol: Str {
 }
 
 internal fn write_out(drafts: [Draft]) -> Explanation {
+  claim result.states(drafts)
+
   var inputs = List<Input>(), steps = List<Step>()
   var results = List<Figure>()  // What each draft so far was displayed as.
   for at, numbers in choose_digits(drafts) {
+    invariant Explanation { inputs, steps }.states(drafts[..at])
+
     draft = drafts[at]
     if numbers is some(working) {
       results.push(working.answer_figure)
       steps.push(write_step(draft, working, drafts, results))
     } else {
-      results.push(Figure.of(draft.node.exact, draft.node.min_places))
-      inputs.push(Input { name: "{draft.name}", number: "{results[at]}" })
+      results.push(given_figure(draft))
+      inputs.push(write_input(draft))
     }
   }
 
   Explanation { inputs, steps }
 }
 
+// Whether each draft is written out, in order, with its name and its true value.
+spec fn Explanation.states(self, drafts: [Draft]) -> Bool {
+  given = drafts.filter(draft => draft.formula is none)
+  worked = drafts.filter(draft => draft.formula is not none)
+  @inputs.size == given.size
+    and @steps.size == worked.size
+    and (every at, input in @inputs { input.states(given[at]) })
+    and (every at, step in @steps { step.states(worked[at]) })
+}
+
+// An input is always printed after an equals sign, so it has to be exact.
+spec fn Input.states(self, draft: Draft) -> Bool {
+  opaque
+
+  @name == draft.name.text() and written_ratio(@number).equals(draft.node.exact.ratio())
+}
+
+spec fn Step.states(self, draft: Draft) -> Bool {
+  opaque
+
+  last = @lines.last() else return false
+  @name == draft.name.text()
+    and is_rounded_text(last.text, draft.node.exact)
+    and (last.sign == :approximately or written_ratio(last.text).equals(draft.node.exact.ratio()))
+}
+
+fn write_input(draft: Draft) -> Input {
+  claim if draft.formula is none { result.states(draft) }
+
+  Input { name: "{draft.name}", number: "{given_figure(draft)}" }
+}
+
+fn given_figure(draft: Draft) -> Figure { Figure.of(draft.node.exact, draft.node.min_places) }
+
 fn write_step(draft: Draft, working: Working, drafts: [Draft], results: [Figure]) -> Step {
+  proved require is_working_of(working, draft)
+  claim result.states(draft)
+
   var names = List<Text>(), notes = List<Text>()
   for at, operand in draft.operands {
     shown = working.figures[at]
@@ -64,6 +105,14 @@ fn write_step(draft: Draft, working: Working, drafts: [Draft], results: [Figure]
 fn lines_of(working: Working, names: [Text]) -> List<Line> {
   // The last line is the result, and has an equals sign just when that's exactly true.
   claim result.last() is some(last) and (last.sign == :equals) == working.is_answer_exact()
+  claim result.last() is some(last) and working.answer_figure.is_written_as(last.text)
+
+  // Above it, an equals sign only leads to the formula, or to numbers that are all exact.
+  claim every line in result[..result.size - 1] {
+    line.sign == :approximately
+      or working.are_operands_exact()
+      or line.text == working.formula.written_with(names)
+  }
 
   formula = working.formula.written_with(names)
   numbers = working.formula.written_with(working.figures.map(shown => "{shown}"))

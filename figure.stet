@@ -95,6 +95,7 @@ internal fn Figure.read(text: Str) -> Figure? {
 
 internal fn Figure.of(value: Fraction, places: Size, rounding: Round = :half_up) -> Figure {
   claim result.places == places and result.is_rounding_of(value, rounding)
+  claim if fits_in(value, places) { result.ratio().equals(value.ratio()) }
 
   scaled = value.numerator.mul(power_of_ten(places))
   units = scaled.div_rounded(value.denominator, rounding) else panic("a denominator isn't 0")
