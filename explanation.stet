@@ -68,6 +68,24 @@ spec fn Step.states(self, draft: Draft) -> Bool {
   @name == draft.name.text()
     and is_rounded_text(last.text, draft.node.exact)
     and (last.sign == :approximately or written_ratio(last.text).equals(draft.node.exact.ratio()))
+    and @says_which_side(draft)
+}
+
+// A step for a limit has a note, which says that it applies just when the bound took the amount's
+// place.
+spec fn Step.says_which_side(self, draft: Draft) -> Bool {
+  some(:limited(limit)) = draft.formula else return true
+  values = draft.true_operands()
+  values.size >= 2
+    and @notes.first() is some(note)
+    and says_it_applies(note, limit) == limit.is_passed(values[0], values[1])
+}
+
+spec fn says_it_applies(note: [u8], limit: Limit) -> Bool {
+  match limit {
+    :cap => note.starts_with("The cap applies")
+    :minimum => note.starts_with("The minimum applies")
+  }
 }
 
 fn write_input(draft: Draft) -> Input {
@@ -134,6 +152,8 @@ fn sign(is_exact: Bool) -> Sign {
 
 // `order` is -1, 0 or 1 as the amount is less than, equal to or greater than the bound.
 fn verdict(limit: Limit, names: [Text], order: Int) -> Text {
+  claim says_it_applies(result, limit) == (order == if limit == :cap { 1 } else { -1 })
+
   comparison = if order < 0 { "less than" } else if order > 0 { "more than" } else { "the same as" }
   effect = match (limit, order) {
     (_, 0) => "changes nothing"
