@@ -22,17 +22,28 @@ internal spec fn are_linked(entries: [Entry]) -> Bool {
   every id, entry in entries { entry.is_linked(entries, id) }
 }
 
+// A name means one thing.
+spec fn have_distinct_names(entries: [Entry]) -> Bool {
+  every id, entry in entries {
+    entry.node.name() is none
+      or every earlier in 0..id { entries[earlier].node.name() != entry.node.name() }
+  }
+}
+
 internal data DuplicateName { name: Name }
 
 // Returns all that the answers depend on, with each entry after its operands. It keeps a stack of
 // its own, since a history can be far deeper than recursion could go.
 internal fn flatten(answers: [Frozen<Node>]) -> List<Entry> fails DuplicateName {
-  claim if succeeds { are_linked(result) }
+  claim if succeeds { are_linked(result) and have_distinct_names(result) }
 
   var entries = List<Entry>(), ids = Map<Digest, Id>(), names = Set<Name>()
   var stack = answers.reversed()
   while stack.pop() is some(node) {
-    invariant are_linked(entries)
+    invariant are_linked(entries) and have_distinct_names(entries)
+    invariant every entry in entries {
+      if entry.node.name() is some(name) { names.has(name) }
+    }
 
     if ids.has(node.digest) { continue }
     if node.operands.first_where(operand => not ids.has(operand.digest)) is some(unlisted) {

@@ -141,4 +141,14 @@ test "signs line up under a name of any width" {
 
 test "two quantities with one name are refused" {
   expect input("a", "1").plus(input("a", "2")).explain() fails :duplicate_name("a")
+
+  a = input("a", "2")
+  expect explain_all([a.plus(a).named("b"), a.times(a).named("b")]) fails :duplicate_name("b")
+  expect input("answer", "1").plus(a).explain() fails :duplicate_name("answer")
+}
+
+test "answers with no name are numbered by their positions" {
+  a = input("a", "2")
+  answers = [a.plus(a), a.times(a).named("square"), a.minus(a)]
+  expect explain_all(answers).steps.map(step => step.name) == ["answer 1", "square", "answer 3"]
 }
