@@ -29,6 +29,15 @@ test "a short number is exact, and money keeps its places" {
   expect usual(price.times(constant("0.5000"))) == "9.95"
 }
 
+test "a number gets three more places if they make it exact, but not four" {
+  expect [over("1", "1024"), over("1", "2048")].map(usual) == ["0.0009765625", "0.0004883"]
+}
+
+test "a difference keeps the places of its terms, and a quotient keeps up to two" {
+  expect usual(constant("5.125").minus(constant("0.125"))) == "5.000"
+  expect usual(over("5.000", "2")) == "2.50"
+}
+
 test "a result shows the digits that a later step needs" {
   rate = over("0.05", "12").named("rate")
   expect numbers([rate]) == ["0.05 ÷ 12: 0.004167"]

@@ -10,6 +10,12 @@ test "a name that looks like arithmetic is quoted" {
   expect shown(text) == "\"{text}\""
 }
 
+test "any symbol is enough to get a name quoted" {
+  symbol = each(`!#$%&()*+,/:;<>?@[]^{|}~×÷−–·`.char_list())
+  expect shown("a{symbol}b") == "\"a{symbol}b\""
+  expect shown(`a"b`) == `"a\"b"`
+}
+
 test "a name can't close its own quotes" { expect shown(`12" pipe\`) == `"12\" pipe\\"` }
 
 test "a name can't be blank, or forge a line or a sign" {

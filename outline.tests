@@ -51,6 +51,12 @@ test "of two caps in a row, it's the last that the amount is named for" {
   ]
 }
 
+test "an amount that has other uses isn't named for one of them" {
+  amount = a().times(b())
+  expect formulas([amount.at_most(b()).named("fee"), amount.plus(a()).named("c")])
+    == ["step 1: a × b", "fee: step 1, capped at b", "c: step 1 + a"]
+}
+
 test "a limit inside arithmetic gets a step" {
   expect formulas([a().at_most(b().plus(b())).plus(a()).named("c")])
     == ["step 1: b + b", "step 2: a, capped at step 1", "c: step 2 + a"]

@@ -1,4 +1,4 @@
-import showwork { constant, from_decimal, from_int, input, product, sum }
+import showwork { Problem, constant, from_decimal, from_int, input, product, sum }
 
 type Yen = Decimal(0)
 type Usd = Decimal(2)
@@ -77,6 +77,22 @@ test "an answer can go into a Decimal with other places, if it fits" {
 
 test "an answer that a Decimal can't hold isn't rounded to fit" {
   expect constant(each("0.005", "100000000000000000000")).to_decimal<Usd>() is none
+}
+
+test "a problem says what went wrong" {
+  problems: List<Problem> = [
+    :not_a_number("1,50"),
+    :bad_name("a\nb"),
+    :duplicate_name("tax"),
+    :division_by_zero,
+  ]
+
+  expect problems.map(problem => "{problem}") == [
+    `"1,50" isn't a plain decimal number, such as -18.40`,
+    "a name can't be blank, or have a control character, = or ≈",
+    "two different quantities are both named tax",
+    "a quantity was divided by zero",
+  ]
 }
 
 test "bad input is refused" {

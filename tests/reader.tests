@@ -45,8 +45,12 @@ pub fn check_quantity(text: Str, exact: Number) {
 // No digit is wrong, and an approximate number has at least 4 significant digits and 2 places.
 fn check_figure(figure: Str, exact: Number) {
   expect number_in(figure) == round(exact, places_in(figure), :half_up)
-  significant = figure.bytes[figure.skip(0, ascii_set("-0."))..].count(c => c != '.')
-  expect number_in(figure) == exact or (significant >= 4 and places_in(figure) >= 2)
+  expect number_in(figure) == exact or (digits_in(figure) >= 4 and places_in(figure) >= 2)
+}
+
+// Counts significant digits.
+fn digits_in(figure: Str) -> Size {
+  figure.bytes[figure.skip(0, ascii_set("-0."))..].count(c => c != '.')
 }
 
 // Replaces each quoted name with one word, so that nothing inside it is read as arithmetic. A name
@@ -88,6 +92,10 @@ fn check_step(rows: [Str], edit known: Map<Text, Known>) {
     else => if known.has(formula) { (sign, answer) } else { ("=", formula) }
   }
 
+  // No line or note is repeated.
+  texts = [formula][..] + lines.filter_map(line => line.1) + notes
+  expect Set.of(texts).size == texts.size
+
   // Every name was explained before this step, and this one wasn't.
   var names = List<Text>(), figures = List<Text>()
   exact = evaluate(formula, known, edit names)
@@ -104,6 +112,7 @@ fn check_step(rows: [Str], edit known: Map<Text, Known>) {
     is_longer = notes.has("This step needs more digits of {used} than are shown above.")
     above = known.get(used)?.shown else used
     expect if is_longer { figures[at].size > above.size } else { figures[at] == above }
+    if is_longer { expect digits_in(figures[at]) > 15 }
   }
 
   shown = number_in(answer)
@@ -111,7 +120,11 @@ fn check_step(rows: [Str], edit known: Map<Text, Known>) {
   expect shown == round(by_hand, places_in(answer), :half_up)
   expect numbers_sign == if are_all_exact { "=" } else { "≈" }
   expect sign == if shown == by_hand and shown == exact { "=" } else { "≈" }
-  if formula.contains(", rounded") { expect sign == "=" }
+  if formula.cut_text(", ").1 is some(words) and words.starts_with("rounded") {
+    expect sign == "="
+    expect are_all_exact or places_in(figures[0]) >= rounding_in(words).0 + 2
+  }
+
   if formula.contains(", capped") { expect notes[0] == verdict("cap", 1, names, figures) }
   if formula.contains(", with a") { expect notes[0] == verdict("minimum", -1, names, figures) }
   known[name] = Known { exact, shown: answer, terms: names, operations: operations_in(formula) }
