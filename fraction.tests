@@ -1,4 +1,6 @@
 fn fraction(top: Int, bottom: Int) -> Fraction {
+  require bottom != 0
+
   Fraction.of(Integer.from_int(top), Integer.from_int(bottom))
 }
 

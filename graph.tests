@@ -31,6 +31,7 @@ test "work that only has the same result is kept apart" {
 }
 
 test "sharing doesn't take exponential time" {
+  set_time_limit(120s)  // It's only slow with --coverage, which also evaluates claims.
   var doubled = input("a", "1")
   for _ in 0..200 { doubled = doubled.plus(doubled) }
   expect flatten([doubled.node]).size == 201

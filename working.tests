@@ -2,6 +2,8 @@ import big { Integer }
 import ./fraction { Operator }
 
 fn over(top: Int, bottom: Int) -> Fraction {
+  require bottom != 0
+
   Fraction.of(Integer.from_int(top), Integer.from_int(bottom))
 }
 

@@ -1,5 +1,6 @@
 // Runs generated calculations through both the package and a model, and has the reader check them.
 
+import decimal
 import random
 import showwork { Quantity, constant, explain_all, input }
 import ./history { Event, History }
@@ -161,6 +162,21 @@ test "long calculations check by hand" {
   })
 
   check_moves(moves, each(7, 1000))
+}
+
+data Amount { units: Int, places: decimal.Places }
+
+// The tests above only start from a few chosen numbers.
+test "any numbers check by hand" (amounts: [Amount; 4], places: decimal.Places, rounding: Round) {
+  [a, b, c, d] = List.filled_by(4, at => {
+    input("x{at}", decimal.text(amounts[at].units, amounts[at].places))
+  }) else never
+
+  if amounts[1].units == 0 { return }
+  share = a.divided_by(b).named("share")
+  due = share.times(c).minus(a).at_most(d).at_least(share).rounded(places, rounding).named("due")
+  known = check_explanation("{due.explain()}")
+  check_quantity("{due}", known["due"].exact)
 }
 
 test "thirty years of interest that's never rounded checks by hand" {
