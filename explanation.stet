@@ -29,8 +29,6 @@ internal fn write_out(drafts: [Draft]) -> Explanation {
   var inputs = List<Input>(), steps = List<Step>()
   var results = List<Figure>()  // What each draft so far was displayed as.
   for at, numbers in choose_digits(drafts) {
-    invariant Explanation { inputs, steps }.states(drafts[..at])
-
     draft = drafts[at]
     if numbers is some(working) {
       results.push(working.answer_figure)

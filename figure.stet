@@ -105,13 +105,7 @@ internal fn Figure.of(value: Fraction, places: Size, rounding: Round = :half_up)
 internal fn Figure.value(self) -> Fraction {
   claim result.ratio().equals(@ratio()) and fits_in(result, @places)
 
-  value = Fraction.of(@units, power_of_ten(@places))
-  proof exact_division(
-    value.numerator.value() * big.power(10, @places),
-    value.denominator.value(),
-    @units.value(),
-  )
-  value
+  Fraction.of(@units, power_of_ten(@places))
 }
 
 internal fn round(value: Fraction, places: Size, rounding: Round) -> Fraction {

@@ -176,7 +176,6 @@ fn operation(
   right = side(entry.operands[1], entries, has_step, edit used)
   proof {
     values = values_of(used, entries)
-    prove so_far.is_prefix_of(values)
     formula.later_operands_are_unused(left, so_far, values)
     fraction.equal_operands(
       operator,

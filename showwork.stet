@@ -149,6 +149,7 @@ pub fn sum(terms: [Quantity]) -> Quantity {
 
   var total = from_int(0)
   for at, term in terms {
+    // The lemma needs this of the terms so far, and gives it back for one more.
     invariant total.ratio().equals(all_combined(0, :plus, terms[..at]))
 
     proof one_more_combined(0, :plus, terms, at, total.ratio())
@@ -164,6 +165,7 @@ pub fn product(factors: [Quantity]) -> Quantity {
 
   var total = from_int(1)
   for at, factor in factors {
+    // This is proved in the same way as `sum`.
     invariant total.ratio().equals(all_combined(1, :times, factors[..at]))
 
     proof one_more_combined(1, :times, factors, at, total.ratio())

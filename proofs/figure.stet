@@ -16,24 +16,10 @@ proof fn read_in_parts(text: [u8], sign: [u8], whole: [u8], point: [u8], fractio
   prove every at, c in fraction { text[start + at] == c }
   prove text.count_of('.') == point.size + fraction.count_of('.')
   prove text.filter(c => c.is_digit()) == digits.filter(c => c.is_digit())
-  if point.size > 0 {
-    prove text[sign.size + whole.size] == '.'
-    prove text.find('.') == sign.size + whole.size
-  }
 
   if is_plain_decimal(text) {
     prove not fraction.has('.')
-    prove every c in whole { c.is_digit() }
-    prove every c in fraction { c.is_digit() }
-    prove every c in digits { c.is_digit() }
     filter_all(digits, c => c.is_digit())
-  }
-
-  if digits.size > 0 and every c in digits { c.is_digit() } {
-    prove every at, c in whole { digits[at] == c }
-    prove every at, c in fraction { digits[whole.size + at] == c }
-    prove not fraction.has('.')
-    prove text[if whole.size > 0 { sign.size } else { start }].is_digit()
   }
 }
 
@@ -41,13 +27,10 @@ proof fn leading_zeros_add_nothing(count: Int, digits: [u8]) {
   claim value_of_digits(repeated_byte('0', count) + digits, 10) == value_of_digits(digits, 10)
   decreases (digits.size, max(count, 0))
 
-  zeros = repeated_byte('0', count)
   if digits.size > 0 {
     leading_zeros_add_nothing(count, digits[..digits.size - 1])
-    prove (zeros + digits)[..zeros.size + digits.size - 1] == zeros + digits[..digits.size - 1]
   } else if count > 0 {
     leading_zeros_add_nothing(count - 1, digits)
-    prove (zeros + digits)[..count - 1] == repeated_byte('0', count - 1) + digits
   }
 }
 
@@ -64,10 +47,6 @@ proof fn digits_spell(figure: Figure, digits: [u8]) {
 
   text = sign + whole + point + fraction
   magnitude = figure.units.magnitude.value()
-  decimal_back(magnitude)
   leading_zeros_add_nothing(figure.places + 1 - decimal(magnitude).char_count(), decimal(magnitude))
-  prove every c in digits { c.is_digit() }
-  prove whole + fraction == digits
-  prove text[sign.size] == digits[0]
   read_in_parts(text, sign, whole, point, fraction)
 }

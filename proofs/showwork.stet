@@ -18,8 +18,6 @@ proof fn one_more_combined(
   }
 
   before = all_combined(start, operator, quantities[..at])
-  prove quantities[..at + 1][..at] == quantities[..at]
-  prove all_combined(start, operator, quantities[..at + 1]) == before.combined(operator, next)
   if total.combined(operator, next).bottom != 0 {
     fraction.equal_operands(operator, total, next, before, next)
   }
