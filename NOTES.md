@@ -4,6 +4,7 @@
 - **What does "check by hand" allow?** We take the strict reading: working a step out from its displayed numbers, and rounding to as many places as its result shows, gives that result digit for digit.
 - **Is a "minimum" the lesser of two numbers, or a least amount?** Both are offered: `at_most` is a cap, or the lesser of two, and `at_least` is a least amount.
 - **Which steps are "trivial"?** We fold arithmetic that has no name and is used once, adding a constant 0, multiplying by a constant 1, rounding that changes nothing, and a line that would repeat its neighbor. A cap or a minimum is never folded, even when it doesn't apply.
+- **Are two names the same if their letters only look alike,** as a Latin "e" and a Cyrillic "е" do? We treat them as different, so an explanation can show two names that a reader can't tell apart.
 
 ## Rules that must always hold
 1. The answer is exact. Nothing is rounded unless the program asked for it.
@@ -24,4 +25,5 @@
 - Inputs keep the places they were written with. A sum or a difference keeps the most that its terms were written with, and a product or a quotient keeps up to 2 of them.
 - When an amount equals its cap or minimum, the step says that the limit changes nothing.
 - A name that could be read as a number or as arithmetic is quoted. Runs of spaces in a name become one, and case matters.
+- Invisible characters in a name are kept, but don't tell two names apart: explaining fails if that's their only difference. A name with nothing else is blank.
 - A number with an exponent or with separators is refused, and numbers are printed without them.

@@ -37,12 +37,12 @@ internal data DuplicateName { name: Name }
 internal fn flatten(answers: [Frozen<Node>]) -> List<Entry> fails DuplicateName {
   claim if succeeds { are_linked(result) and have_distinct_names(result) }
 
-  var entries = List<Entry>(), ids = Map<Digest, Id>(), names = Set<Name>()
+  var entries = List<Entry>(), ids = Map<Digest, Id>(), names = Set<Text>()
   var stack = answers.reversed()
   while stack.pop() is some(node) {
     invariant are_linked(entries) and have_distinct_names(entries)
     invariant every entry in entries {
-      if entry.node.name() is some(name) { names.has(name) }
+      if entry.node.name() is some(name) { names.has(name.appearance()) }
     }
 
     if ids.has(node.digest) { continue }
@@ -52,8 +52,8 @@ internal fn flatten(answers: [Frozen<Node>]) -> List<Entry> fails DuplicateName 
     }
 
     if node.name() is some(name) {
-      if names.has(name) { fail DuplicateName { name } }
-      names.add(name)
+      if names.has(name.appearance()) { fail DuplicateName { name } }
+      names.add(name.appearance())
     }
 
     entry = Entry { node, operands: node.operands.map(operand => id_of(operand, ids, entries)) }

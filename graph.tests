@@ -60,6 +60,11 @@ test "a limit is kept, even if it can't change anything" {
   expect listed([a.at_least(from_int(0)), a.at_most(a), a.at_least(a)]) == "a minimum cap minimum"
 }
 
+test "an invisible character doesn't make a second name" {
+  other = each("net pay\u{fe0f}", "net\u{200b} pay", "net \u{2060} pay", "n\u{ad}et pay")
+  expect listed([input("net pay", "1"), input(other, "2")]) fails DuplicateName { .. }
+}
+
 test "a name can't mean two things" {
   a = input("a", "2")
   other = each(input("a", "3"), input("a", "2.0"), a.plus(a).named("a"))

@@ -8,8 +8,22 @@ internal type Name { text: Text }
 // Spaces and accents are normalized, so that they can't make two names that look the same.
 internal fn Name.read(text: Str) -> Name? {
   if text.chars.any(c => c.is_unsafe_to_print() or c is '=' | '≈') { return none }
-  words = unicode.words(text)
-  if words.is_empty() { none } else { Name { text: unicode.nfc(words.join(" ")) } }
+  name = Name { text: normalized(text) }
+  if name.appearance().is_empty() { none } else { name }
+}
+
+fn normalized(text: Str) -> Text { unicode.nfc(unicode.words(text).join(" ")) }
+
+// Returns the name without its invisible characters, for telling whether two look the same. The
+// name itself keeps them, since some scripts and emoji need them to be drawn properly.
+internal fn Name.appearance(self) -> Text {
+  if @text.is_ascii() { return @text }
+  var visible = ""
+  for c in @text.chars {
+    if not unicode.is_default_ignorable(c) { visible.push_char(c) }
+  }
+
+  normalized(visible)
 }
 
 internal fn Name.of_step(number: Int) -> Name { Name { text: "step {number}" } }

@@ -22,6 +22,14 @@ test "a name can't be blank, or forge a line or a sign" {
   expect Name.read(each("", "  ", "a\nb", "a\u{1b}[2J", "a\u{202e}b", "a = 5", "a≈5")) is none
 }
 
+test "a name that's all invisible is blank" {
+  expect Name.read(each("\u{200b}", "\u{3164}", "\u{200b} \u{fe0f}")) is none
+}
+
+test "a name keeps the invisible characters that shape it" {
+  expect shown("🧑\u{200d}🔧") == "\"🧑\u{200d}🔧\""
+}
+
 test "names that look the same are the same" {
   expect Name.read(" net \u{a0}pay ") == Name.read("net pay")
   expect Name.read("cafe\u{301}") == Name.read("café")

@@ -207,13 +207,13 @@ spec fn values_of(ids: [Id], entries: [Entry]) -> [Ratio] {
   ids.map(id => entries.get(id)?.node.exact.ratio() else Ratio { top: 0, bottom: 0 })
 }
 
-// Names the steps that the program didn't.
-type Namer { taken: Set<Name>, descriptions: Map<Id, Name> = Map(), count: Int = 0 }
+// Names the steps that the program didn't. `taken` has the appearance of each name in use.
+type Namer { taken: Set<Text>, descriptions: Map<Id, Name> = Map(), count: Int = 0 }
 
 // An amount that's only there to be limited or rounded is described by the result it leads to, as
 // in "tax before rounding". If two would have the same description, the one nearer the result does.
 fn Namer.new(entries: [Entry], uses: [Int]) -> Namer {
-  var namer = Namer { taken: Set.of(entries.filter_map(entry => entry.node.name())) }
+  var namer = Namer { taken: Set.of(entries.filter_map(entry => entry.node.name()?.appearance())) }
   var leads_to = Map<Id, Name>()
   for id, entry in reverse entries {
     name = entry.node.name() else leads_to.get(id) else continue
@@ -233,8 +233,8 @@ fn Namer.new(entries: [Entry], uses: [Int]) -> Namer {
 }
 
 fn Namer.describe(edit self, id: Id, description: Name) {
-  if @taken.has(description) { return }
-  @taken.add(description)
+  if @taken.has(description.appearance()) { return }
+  @taken.add(description.appearance())
   @descriptions[id] = description
 }
 
@@ -243,6 +243,6 @@ fn Namer.make_up(edit self, id: Id) -> Name {
   loop {
     @count += 1
     numbered = Name.of_step(@count)
-    if not @taken.has(numbered) { return numbered }
+    if not @taken.has(numbered.appearance()) { return numbered }
   }
 }

@@ -63,7 +63,8 @@ test "a limit inside arithmetic gets a step" {
 }
 
 test "a made-up name is never one that the program used" {
-  taken = [input("c before the cap", "1"), input("step 1", "1")]
+  unseen = each("", "\u{fe0f}")
+  taken = [input("c before the cap{unseen}", "1"), input("step 1{unseen}", "1")]
   expect formulas([a().plus(b()).at_most(b()).named("c")] + taken)
     == ["step 2: a + b", "c: step 2, capped at b"]
 }
