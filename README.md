@@ -72,12 +72,30 @@ Numbers have no size limit. A hundred thousand steps take a second or two to exp
 
 ## What's proved, and what isn't
 
-**Proved,** for calls that return:
-- `plus`, `minus`, `times` and `divided_by` give the exact result, and `divided_by` fails only for a zero divisor. `rounded` rounds as its mode says. Naming a quantity doesn't change it.
+**Proved of the answer,** for calls that return:
+- `constant` and `input` give the number that was written, and accept a number just when it's a plain decimal. `from_int` and `from_decimal` are exact, for a Decimal with any number of places.
+- `plus`, `minus`, `times`, `divided_by`, `sum` and `product` give the exact result, and `divided_by` fails only for a zero divisor. `rounded` rounds as its mode says. Naming a quantity doesn't change its value.
 - `at_most` gives the lesser of its two sides, and `at_least` the greater.
-- A step's result is marked `=` just when it's both the true value and exactly what the displayed operands give.
-- Each operand of a step is a constant, or refers to an earlier step or input.
+- `to_decimal` gives the exact answer if the type can hold it, and none otherwise.
+- A quantity that's printed by itself is its true value, rounded to the places shown. It has `≈` just when that isn't exact.
 
-**Checked on every call,** by a check that's proved: each number in a step is its true value rounded to the places shown, the displayed operands give the displayed result, and they show which side of a cap or minimum applies. Digits are added until that check passes.
+**Proved of an explanation's `inputs` and `steps`:**
+- A step's formula, worked out on its true operands, gives the quantity that the step is named for. Each operand is a constant, or is explained earlier.
+- Each input and named result that was found in the history is listed once, under its name, and no two of them have the same name.
+- An input's number is exact. A step's last line is its true value, rounded to the places shown. That line is marked `=` just when it's both the true value and exactly what the displayed operands give.
+- A line of substituted numbers is marked `=` only if every operand's figure is exact.
+- A step for a cap or a minimum has a note, which says that it applies just when the amount is beyond it.
+- The rule for what's trivial never changes a value, and never picks a name, a cap or a minimum. The only operands that it drops are constants.
 
-**Only tested:** that the search for digits ends, reading numbers, `sum`, `product`, `to_decimal`, folding and sharing steps, giving each step the right formula and operands, and writing the text, including the sign before a line of substituted numbers and the sentence about a cap. Generated calculations are compared with a separate model, and a reader that has only the printed text checks every line, sign and digit of it.
+**Checked on every call:**
+- Each number in a step is its true value rounded to the places shown, the displayed operands give the displayed result, and they show which side of a cap or minimum applies. Digits are added until that check passes, and the check itself is proved.
+- Shared work is recognized by a SHA-256 hash of its history, and what's found must have the same value. Canceling a fraction must leave no remainder. The proofs above rest on these two checks, which panic if they fail.
+
+**Where the proofs stop, and there are only tests:**
+- That the whole history is found, so that no input, name, cap or minimum is missing, and that shared work appears once.
+- That `explain` hands back what those stages made, that it fails only for a duplicate name, and that the search for digits ends.
+- Writing a formula as text, with its names, constants, figures and parentheses in the right places. The wording of notes, and the layout of the page.
+- Which names are refused, quoted or taken to look the same, and the names that are made up for other steps.
+- How many digits are shown, and that a `Fraction` is in lowest terms.
+
+For these, generated calculations with awkward names go through a separate model, and a reader that has only the printed text checks every line, sign and digit. The names, numbers and operations that the reader finds must be just those that the model expects.
