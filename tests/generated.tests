@@ -2,7 +2,7 @@
 
 import decimal
 import random
-import showwork { Quantity, constant, explain_all, input }
+import showwork { Quantity, constant, explain_all, input, sum }
 import ./history { Event, History }
 import ./reader { check_explanation, check_quantity, masked }
 import ./school { Number, calculate, greater, lesser, read_number, round }
@@ -188,4 +188,19 @@ test "thirty years of interest that's never rounded checks by hand" {
   }
 
   expect check_explanation("{balance.explain()}").size == 364
+}
+
+// Each difference only checks if its two readings have the same places, so the digits that the
+// first cost needs have to reach every later reading.
+test "costs from two thousand clock readings check by hand" {
+  hours = List.filled_by(2000, n => {
+    input("minutes {n}", "{20 + 60 * n}").divided_by(constant("60")).named("hours {n}")
+  })
+
+  costs = List.filled_by(hours.size, n => {
+    elapsed = if n == 0 { hours[0] } else { hours[n].minus(hours[n - 1]) }
+    elapsed.times(input("rate", "850.00")).named("cost {n}")
+  })
+
+  expect check_explanation("{sum(costs).named("total").explain()}")["total"].shown == "1699433.33"
 }
