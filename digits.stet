@@ -28,24 +28,41 @@ internal fn choose_digits(drafts: [Draft]) -> List<Working?> {
   claim result.size == drafts.size
     and every at, draft in drafts { is_working_of(result[at], draft) }
 
-  var wanted = Wanted.at_first(drafts)
+  wanted = settle(drafts)
+  drafts.map(draft => draft.formula.map(formula => search(draft, formula, wanted)))
+}
 
-  // More digits for one step can upset another that has the same operand, so this is repeated until
-  // nothing changes. It ends, since digits are only added, and only up to `max_carried_digits`.
-  loop {
-    var workings = List<Working?>(), is_settled = true
-    for at, draft in reverse drafts {
-      invariant workings.size == drafts.size - at and every done, working in workings {
-        is_working_of(working, drafts[drafts.size - 1 - done])
+// More digits for one step can upset another that shows the same value, so that one is searched
+// again. This ends, since digits are only added, and only up to `max_carried_digits`.
+fn settle(drafts: [Draft]) -> Wanted {
+  showing = steps_by_value(drafts)
+  var wanted = Wanted.at_first(drafts), is_waiting = List.filled(drafts.size, true)
+
+  // Needs mostly pass from a result back to its operands, so the last step goes first.
+  var waiting = Deque.of(List.filled_by(drafts.size, at => drafts.size - 1 - at))
+  while waiting.pop_front() is some(at) {
+    is_waiting[at] = false
+    formula = drafts[at].formula else continue
+    for value in wanted.carry_back(search(drafts[at], formula, wanted)) {
+      for upset in showing[value] {
+        if not is_waiting[upset] { waiting.push_back(upset) }
+        is_waiting[upset] = true
       }
-
-      working = draft.formula.map(formula => search(draft, formula, wanted))
-      if working is some(found) and wanted.carry_back(found) { is_settled = false }
-      workings.push(working)
     }
-
-    if is_settled { return workings.reversed() }
   }
+
+  wanted
+}
+
+// Returns the positions of the steps that show each value, as their result or as an operand.
+fn steps_by_value(drafts: [Draft]) -> Map<Fraction, List<Size>> {
+  var steps = Map<Fraction, List<Size>>()
+  for at, draft in drafts {
+    steps.get_or_insert(draft.node.exact, []).push(at)
+    for operand in draft.operands { steps.get_or_insert(operand.node.exact, []).push(at) }
+  }
+
+  steps
 }
 
 // Whether these numbers are for this step's formula, and for its true operands and result.
@@ -86,17 +103,17 @@ fn Wanted.raise(edit self, value: Fraction, places: Size) -> Bool {
   true
 }
 
-// Asks for a step's operands to be displayed everywhere as they are there. Returns true if that's a
-// change.
-fn Wanted.carry_back(edit self, working: Working) -> Bool {
-  var has_changed = false
+// Asks for a step's operands to be displayed everywhere as they are there. Returns those for which
+// that's a change.
+fn Wanted.carry_back(edit self, working: Working) -> List<Fraction> {
+  var raised = List<Fraction>()
   for at, shown in working.figures {
     if shown.digit_count() <= max_carried_digits and @raise(working.operands[at], shown.places) {
-      has_changed = true
+      raised.push(working.operands[at])
     }
   }
 
-  has_changed
+  raised
 }
 
 fn Wanted.places_of(self, node: Node) -> Size { fitted(node, @places.get(node.exact) else 0) }

@@ -1,5 +1,6 @@
 // Whatever a calculation's shape, a step takes about as long to explain in a long one as in a short
-// one. Each shape here ties every third to another, so that one's need for digits can spread to all.
+// one. Each shape here ties every third to another, so that one's need for digits can spread to
+// all.
 
 import random
 import showwork { Quantity, constant, explain_all, from_int, input }
@@ -39,7 +40,10 @@ fn Shape.results(self, count: Size) -> List<Quantity> {
 
   // This one needs many digits of the first third.
   var results: List<Quantity> = [thirds[0].times(from_int(1_000_000))]
-  for at in 1..count { results.push(@link.join(thirds[at], thirds[@partner.of(at)])) }
+  for at in 1..count {
+    results.push(@link.join(thirds[at], thirds[@partner.of(at)]))
+  }
+
   match @order {
     :forward => {}
     :backward => results.reverse()
@@ -80,5 +84,7 @@ fn main() {
     }
   }
 
-  if not slow.is_empty() { panic("the time for each step grows with their number in {slow}") }
+  if not slow.is_empty() {
+    panic("the time for each step grows with their number in {slow}")
+  }
 }
