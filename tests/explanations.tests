@@ -135,6 +135,16 @@ test "a name that needs quotes has them wherever it appears" {
     """
 }
 
+test "a name with a hyphen can't be taken for a subtraction" {
+  variance = input("squares", "40").divided_by(input("n-1", "4")).named("variance")
+  expect variance.explain().steps[0].lines[0].text == `squares ÷ "n-1"`
+}
+
+test "an invisible letter can't make a name pass for a number" {
+  cost = input("price", "5").times(input("\u{3164}12", "3")).named("cost")
+  expect cost.explain().steps[0].lines[0].text == "price × \"\u{3164}12\""
+}
+
 test "signs line up under a name of any width" {
   expect explained(from_int(1).plus(from_int(2)).named("合計")) == "合計 = 1 + 2\n     = 3"
 }
