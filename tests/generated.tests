@@ -3,6 +3,7 @@
 import decimal
 import random
 import showwork { Quantity, constant, explain_all, input, sum }
+import unicode
 import ./history { Event, History }
 import ./reader { check_explanation, check_quantity, masked }
 import ./school { Number, calculate, greater, lesser, read_number, round }
@@ -162,6 +163,49 @@ test "long calculations check by hand" {
   })
 
   check_moves(moves, each(7, 1000))
+}
+
+// The reader has to find that `share` is the total divided by one thing, which is 4.
+fn check_divisor(divisor: Quantity) {
+  share = input("total", "40").divided_by(divisor).named("share")
+  known = check_explanation("{share.explain()}")
+  expect known["share"].terms.map(term => known[term].shown) == ["40", "4"]
+}
+
+const name_pieces: List<Text> = [
+  "n",
+  "1",
+  " ",
+  ".",
+  "-",
+  "−",
+  "+",
+  "×",
+  "/",
+  "(",
+  ",",
+  "\"",
+  "\u{3164}",
+  "\u{fe0f}",
+]
+
+test "any name reads as one name" {
+  first = each(name_pieces)
+  for second in name_pieces {
+    for third in name_pieces {
+      name = "{first}{second}{third}"
+      is_blank = name.chars.all(c => c is ' ' | '\u{3164}' | '\u{fe0f}')
+      if not is_blank { check_divisor(input(name, "4")) }
+    }
+  }
+}
+
+test "no invisible character hides a number or a minus" {
+  for code in 0..=0x10ffff {
+    hidden = Char.of(u32(code)) else continue
+    if not unicode.is_default_ignorable(hidden) or hidden.is_unsafe_to_print() { continue }
+    for name in ["{hidden}12", "a {hidden}- b"] { check_divisor(input(name, "4")) }
+  }
 }
 
 data Amount { units: Int, places: decimal.Places }

@@ -1,6 +1,7 @@
 // A skeptical reader, who has only the printed text, and checks every line of it.
 
 import codec
+import unicode
 import ./school { Number, calculate, greater, lesser, order, places_in, read_number, round }
 
 pub data Known {
@@ -32,7 +33,16 @@ pub fn check_explanation(text: Str) -> Map<Text, Known> {
     }
   }
 
+  for name in known.keys() { check_name(name) }
   known
+}
+
+// A person sees no invisible characters, and needs no spaces to see a sum. To them too, a name that
+// isn't in quotes has to be neither a number nor a piece of a formula.
+fn check_name(name: Str) {
+  seen = name.char_list().filter(c => not unicode.is_default_ignorable(c))
+  expect seen.first_where(c => c != ' ') is some(first) and not first.is_digit() and first != '.'
+  expect not seen.any(c => c is '+' | '-' | '−' | '×' | '*' | '÷' | '/' | '(' | ')' | ',')
 }
 
 // Checks a quantity that's printed by itself, given its true value.
