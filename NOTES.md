@@ -24,6 +24,6 @@
 - An approximate number has at least 4 significant digits and 2 places, and an amount about to be rounded has 2 more places than it's rounded to. A number that would be exact with up to 3 more places gets them.
 - Inputs keep the places they were written with. A sum or a difference keeps the most that its terms were written with, and a product or a quotient keeps up to 2 of them.
 - When an amount equals its cap or minimum, the step says that the limit changes nothing.
-- A name that could be read as a number or as arithmetic is quoted. Runs of spaces in a name become one, and case matters.
+- A name that could be read as a number or as arithmetic is quoted. That's any name that doesn't start with a letter, or that has an invisible character, a hyphen or another symbol, apart from `_`, `.` and an apostrophe. Runs of spaces in a name become one, and case matters.
 - Invisible characters in a name are kept, but don't tell two names apart: explaining fails if that's their only difference. A name with nothing else is blank.
 - A number with an exponent or with separators is refused, and numbers are printed without them.

@@ -34,16 +34,16 @@ internal fn Name.followed_by(self, words: Str) -> Name { Name { text: "{@text} {
 pub Name is Shown {
   fn text(self) -> Text {
     starts_with_letter = @text.chars.first() is some(c) and unicode.is_letter(c)
-    if starts_with_letter and unicode.words(@text).all(is_plain_word) { return @text }
+    if starts_with_letter and @text.chars.all(is_plain) { return @text }
     escaped = @text.replace("\\", "\\\\").replace("\"", "\\\"")
     "\"{escaped}\""
   }
 }
 
-// A word may have a hyphen inside it, as in "year-end", but one at its start looks like a minus.
-fn is_plain_word(word: Str) -> Bool {
-  not word.starts_with("-") and word.chars.all(c => {
-    is_accent = unicode.category(c) is :nonspacing_mark | :spacing_mark
-    unicode.is_letter(c) or unicode.is_digit(c) or is_accent or c is '-' | '_' | '.' | '\'' | '’'
-  })
+// A hyphen isn't plain, since "max-min" reads as a subtraction. Nor is an invisible letter or
+// accent, which could hide that a name starts with a digit.
+fn is_plain(c: Char) -> Bool {
+  if unicode.is_default_ignorable(c) { return false }
+  is_accent = unicode.category(c) is :nonspacing_mark | :spacing_mark
+  unicode.is_letter(c) or unicode.is_digit(c) or is_accent or c is ' ' | '_' | '.' | '\'' | '’'
 }

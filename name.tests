@@ -1,17 +1,17 @@
 fn shown(text: Str) -> Text? { "{try Name.read(text)}" }
 
 test "ordinary names print as they are" {
-  text = each("x", "tax rate", "year-end bonus", "month 12", "buyer's share", "Größe", "कीमत")
+  text = each("x", "tax rate", "net_pay", "month 12", "buyer's share", "Größe", "कीमत")
   expect shown(text) == some(Text(text))
 }
 
 test "a name that looks like arithmetic is quoted" {
-  text = each("12", "2 × 4 lumber", "a - b", "a+b", "fee (net)", "a, capped at b", "-x")
+  text = each("12", "2 × 4 lumber", "a - b", "a+b", "fee (net)", "a, capped at b", "-x", "year-end")
   expect shown(text) == "\"{text}\""
 }
 
 test "any symbol is enough to get a name quoted" {
-  symbol = each(`!#$%&()*+,/:;<>?@[]^{|}~×÷−–·`.char_list())
+  symbol = each(`!#$%&()*+,-/:;<>?@[]^{|}~×÷−–·`.char_list())
   expect shown("a{symbol}b") == "\"a{symbol}b\""
   expect shown(`a"b`) == `"a\"b"`
 }

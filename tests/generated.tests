@@ -18,7 +18,7 @@ const numbers: List<Text> = [
 const spellings: List<(Text, Text)> = [
   ("item #", "item #"),
   ("#", `"#"`),
-  (" year-end  #", "year-end #"),
+  (" year-end  #", `"year-end #"`),
   ("-#", `"-#"`),
   ("step #", "step #"),
   ("# × 4 lumber", `"# × 4 lumber"`),
