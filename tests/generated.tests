@@ -223,6 +223,13 @@ test "any numbers check by hand" (amounts: [Amount; 4], places: decimal.Places, 
   check_quantity("{due}", known["due"].exact)
 }
 
+// It's shown as 100000000000.0000000, and then as 99999999999.99999996, which is no longer.
+test "a number can gain a place and lose its leading digit" {
+  share = input("a", "922337203685476.9563").divided_by(input("b", "9223.372036854769567"))
+  due = share.rounded(5, :down).named("due")
+  expect check_explanation("{due.explain()}")["due"].shown == "99999999999.99999"
+}
+
 test "thirty years of interest that's never rounded checks by hand" {
   rate = input("yearly rate", "0.05").divided_by(constant("12")).named("rate")
   payment = input("payment", "1342.05")

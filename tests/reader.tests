@@ -121,7 +121,7 @@ fn check_step(rows: [Str], edit known: Map<Text, Known>) {
     if number_in(figures[at]) != value { are_all_exact = false }
     is_longer = notes.has("This step needs more digits of {used} than are shown above.")
     above = known.get(used)?.shown else used
-    expect if is_longer { figures[at].size > above.size } else { figures[at] == above }
+    expect if is_longer { places_in(figures[at]) > places_in(above) } else { figures[at] == above }
     if is_longer { expect digits_in(figures[at]) > 15 }
   }
 
