@@ -1,10 +1,12 @@
 # Notes
 
 ## Open questions
-- **What does "check by hand" allow?** We take the strict reading: working a step out from its displayed numbers, and rounding to as many places as its result shows, gives that result digit for digit.
+- **What does "check by hand" allow?** We take the strict reading: working a step out from its displayed numbers, and rounding to as many places as its result shows, gives that result digit for digit. So a result that's exactly a whole number may check only to the nearest one: `0.3333 × 3000 - 1000 ≈ 0` is -0.1 by hand. The alternative is to check every result to at least 2 places.
 - **Is a "minimum" the lesser of two numbers, or a least amount?** Both are offered: `at_most` is a cap, or the lesser of two, and `at_least` is a least amount.
 - **Which steps are "trivial"?** We fold arithmetic that has no name and is used once, adding a constant 0, multiplying by a constant 1, rounding that changes nothing, and a line that would repeat its neighbor. A cap or a minimum is never folded, even when it doesn't apply.
-- **Are two names the same if their letters only look alike,** as a Latin "e" and a Cyrillic "е" do? We treat them as different, so an explanation can show two names that a reader can't tell apart.
+- **Are two names the same if their letters only look alike,** as a Latin "e" and a Cyrillic "е" do? We treat them as different, so an explanation can show two names that a reader can't tell apart. The alternative is to refuse a name that mixes alphabets, which would refuse some honest ones.
+- **Which names need quotes?** We quote "year-end", since nothing tells it from "max-min". We don't quote arithmetic that's spelled in letters, such as "width x height". The alternative is to quote every name of several words.
+- **May a result take the name of the one quantity that it's made from,** as in `sum([rent]).named("rent")`? We count that as two quantities with one name, so explaining fails. The alternative is to fold the second name away.
 
 ## Rules that must always hold
 1. The answer is exact. Nothing is rounded unless the program asked for it.
@@ -16,7 +18,7 @@
 
 ## Other rules that a user would notice
 - Two quantities are the same if they were reached in the same way from the same names and numbers, even by separate calls. The inputs "2" and "2.0" differ.
-- Inputs are listed first, in order of first use. What an answer doesn't depend on is left out.
+- Inputs are listed first, in the order they'd have if each answer were written out as one long formula. What an answer doesn't depend on is left out.
 - An answer with no name is called "answer", or "answer 1" and so on if there are several. If the program used that name too, explaining fails.
 - Another step with no name is called "tax before rounding", "fee before the cap" or "fee before the minimum" where that fits, and otherwise "step 1" and so on. Names that the program used are skipped.
 - A formula has at most 12 numbers. A longer one is split into steps, such as running totals.

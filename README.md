@@ -68,7 +68,7 @@ A call fails with a `Problem` if a number isn't a plain decimal, a name is blank
 - A result looks the same wherever it's used. The exception is a step that needs over 15 significant digits of it, which shows them and says so.
 - Arithmetic with no name is folded into the formula that uses it. If it's shared, limited or rounded, it gets one step of its own.
 
-Numbers have no size limit. A hundred thousand steps take a second or two to explain, but a fraction that's never rounded keeps growing, and ten years of unrounded daily interest takes about ten seconds to compute.
+Numbers have no size limit. A hundred thousand steps take a second or two to explain, but a fraction that's never rounded keeps growing. Ten years of unrounded daily interest takes about ten seconds to compute, and twice the years take about eight times as long.
 
 ## What's proved, and what isn't
 
@@ -93,7 +93,7 @@ Numbers have no size limit. A hundred thousand steps take a second or two to exp
 
 **Where the proofs stop, and there are only tests:**
 - That the whole history is found, so that no input, name, cap or minimum is missing, and that shared work appears once.
-- That `explain` hands back what those stages made, that it fails only for a duplicate name, and that the search for digits ends.
+- That `explain` hands back what those stages made, that it fails only for a duplicate name, and that the search for digits ends. That the time it takes grows in step with the number of steps.
 - Writing a formula as text, with its names, constants, figures and parentheses in the right places. The wording of notes, and the layout of the page.
 - Which names are refused, quoted or taken to look the same, and the names that are made up for other steps.
 - How many digits are shown, and that a `Fraction` is in lowest terms.
