@@ -1,12 +1,10 @@
 # Notes
 
 ## Open questions
-- **What does "check by hand" allow?** We take the strict reading: working a step out from its displayed numbers, and rounding to as many places as its result shows, gives that result digit for digit. So a result that's exactly a whole number may check only to the nearest one: `0.3333 × 3000 - 1000 ≈ 0` is -0.1 by hand. The alternative is to check every result to at least 2 places.
-- **Is a "minimum" the lesser of two numbers, or a least amount?** Both are offered: `at_most` is a cap, or the lesser of two, and `at_least` is a least amount.
-- **Which steps are "trivial"?** We fold arithmetic that has no name and is used once, adding a constant 0, multiplying by a constant 1, rounding that changes nothing, and a line that would repeat its neighbor. A cap or a minimum is never folded, even when it doesn't apply.
-- **Are two names the same if their letters only look alike,** as a Latin "e" and a Cyrillic "е" do? We treat them as different, so an explanation can show two names that a reader can't tell apart. The alternative is to refuse a name that mixes alphabets, which would refuse some honest ones.
-- **Which names need quotes?** We quote "year-end", since nothing tells it from "max-min". We don't quote arithmetic that's spelled in letters, such as "width x height". The alternative is to quote every name of several words.
-- **May a result take the name of the one quantity that it's made from,** as in `sum([rent]).named("rent")`? We count that as two quantities with one name, so explaining fails. The alternative is to fold the second name away.
+- **Is a number malformed if its meaning is clear, but it's never printed that way?** We refuse `5 €`, `$5 €`, `5 m·m` and `5 m/m`, as the ticket refuses `5kg`. The alternative is to accept and tidy them.
+- **May the list `3`, `-3`, `$5` be summed?** We refuse it in any order, since `3` and `$5` are unlike. The alternative is to go by the running total, which is a plain zero when it meets `$5`.
+- **Is multiplying a percent by a constant 1 trivial?** We show it, since it turns `8.25%` into `0.0825`, which rounds differently. Multiplying `$5` by a constant `100%` changes nothing, and is folded.
+- **Does `$5 h` need parentheses after `÷`?** We give it them, since its unit is `$·h`, though the number doesn't show the `·`.
 
 ## Rules that must always hold
 1. The answer is exact. Nothing is rounded unless the program asked for it.
@@ -15,9 +13,17 @@
 4. No displayed digit is wrong: each number is the true value, rounded to the places shown.
 5. Every named result is explained before it is used, and only once. A name means one thing.
 6. A cap is never exceeded, a minimum is always met, and each says which side applied.
+7. Unlike things are never added, subtracted or compared. I get a problem, and no answer.
+8. The unit on each result is the one that I get by working the step by hand from the units that it shows.
+9. Any number on the page, given back as an input, has the value and the unit that it shows.
 
 ## Other rules that a user would notice
-- Two quantities are the same if they were reached in the same way from the same names and numbers, even by separate calls. The inputs "2" and "2.0" differ.
+- To check by hand is to work a step out from its displayed numbers, round to as many places as its result shows, and get that result digit for digit. So an exactly whole result may check only to the nearest whole: `0.3333 × 3000 - 1000 ≈ 0` is -0.1 by hand.
+- `at_most` is a cap, or the lesser of two numbers. A minimum is a least amount, which is `at_least`.
+- These are trivial, and are folded: arithmetic that has no name and is used once, adding a constant 0, multiplying by a constant 1, rounding that changes nothing, and a line that would repeat its neighbor. A cap or a minimum is never folded, even when it doesn't apply. An operation that changes the unit or the percent sign is never dropped.
+- Names whose letters only look alike, as a Latin "e" and a Cyrillic "е" do, are different. So are such units.
+- A result can't take the name of the one quantity that it's made from. Explaining `sum([rent]).named("rent")` fails, as two quantities with one name.
+- Two quantities are the same if they were reached in the same way from the same names and numbers, even by separate calls. The inputs "2" and "2.0" differ, as do "5 kg" and "5 lb", and "50%" and "0.50".
 - Inputs are listed first, in the order they'd have if each answer were written out as one long formula. What an answer doesn't depend on is left out.
 - An answer with no name is called "answer", or "answer 1" and so on if there are several. If the program used that name too, explaining fails.
 - Another step with no name is called "tax before rounding", "fee before the cap" or "fee before the minimum" where that fits, and otherwise "step 1" and so on. Names that the program used are skipped.
@@ -26,6 +32,16 @@
 - An approximate number has at least 4 significant digits and 2 places, and an amount about to be rounded has 2 more places than it's rounded to. A number that would be exact with up to 3 more places gets them.
 - Inputs keep the places they were written with. A sum or a difference keeps the most that its terms were written with, and a product or a quotient keeps up to 2 of them.
 - When an amount equals its cap or minimum, the step says that the limit changes nothing.
-- A name that could be read as a number or as arithmetic is quoted. That's any name that doesn't start with a letter, or that has an invisible character, a hyphen or another symbol, apart from `_`, `.` and an apostrophe. Runs of spaces in a name become one, and case matters.
+- A name that could be read as a number or as arithmetic is quoted. That's any name that doesn't start with a letter, or that has an invisible character, a hyphen or another symbol, apart from `_`, `.` and an apostrophe. So "year-end" is quoted, and "width x height" isn't. Runs of spaces in a name become one, and case matters.
 - Invisible characters in a name are kept, but don't tell two names apart: explaining fails if that's their only difference. A name with nothing else is blank.
-- A number with an exponent or with separators is refused, and numbers are printed without them.
+- A number with an exponent is refused. Only a number with a money sign before its digits has commas. It's printed with them, and may be written with all of them or none.
+- A unit's parts are the money signs `$`, `€`, `£` and `¥`, and words in any alphabet, whose case matters and whose accents are normalized. A word can't have an invisible character. A part is written once, and may have a whole power of 2 or more, with no leading zero.
+- A money sign goes before the digits, after any minus, if it's the only one above the line and has no power. The other parts above the line follow after a space, joined by `·`, and then each part below follows its own `/`. Each side is printed in order of character code, and may be written in any order.
+- After `÷`, a number whose unit has `/` or `·` is in parentheses.
+- Products and quotients multiply and cancel units, and naming and rounding keep them. No two parts are related.
+- A sum, difference, cap or minimum needs the same unit on both sides, or none on either. A plain zero, which has no unit and isn't a percent, fits anything, and the result takes the other side's unit or percent sign.
+- A plain zero may be an input or a result. If it's worked out and then takes a unit or a percent sign, it gets its own step, so that no line reads `$5 + 3 - 3`.
+- A percent has no unit. A sum, difference, cap or minimum of two percents is a percent, and so is one that's named or rounded. Other operations give what its bare number would, and `10%` counts as `0.10`.
+- A percent's places are counted as it's shown, for rounding, for choosing digits and for checking by hand.
+- Asking for a percent adds no words to a step, whose result is just shown as one. A constant that's asked for as a percent is still a constant.
+- A number that's given the unit "%" is that many percent, and one that's given the unit "" has none.
