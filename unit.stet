@@ -3,7 +3,7 @@
 import big { Integer }
 import unicode
 
-const money_signs: List<Text> = ["$", "€", "£", "¥"]
+internal const money_signs: List<Text> = ["$", "€", "£", "¥"]
 
 // A part below the fraction line has a negative power. An Int wouldn't do for that, since squaring
 // 1 m a few dozen times would overflow it.
@@ -43,6 +43,32 @@ fn Part.inverse(self) -> Part { Part { name: @name, power: @power.neg() } }
 
 fn Part.is_above(self) -> Bool { not @power.negative }
 
+// Whether it's written with a / or a ·.
+internal fn Unit.is_compound(self) -> Bool {
+  @parts.size > 1 or @parts.any(part => not part.is_above())
+}
+
+// Returns the money sign that goes before a number's digits, or "" if none does.
+internal fn Unit.prefix(self) -> Text {
+  signs = @parts.filter(part => part.is_above() and money_signs.has(part.name))
+  if signs is [sign] and sign.power.to_int() == 1 { sign.name } else { "" }
+}
+
+// Returns what goes after a number's digits, such as " h·kW" or "/day".
+internal fn Unit.suffix(self) -> Text {
+  prefix = @prefix()
+  rest = written(@parts.filter(part => part.name != prefix))
+  if rest.is_empty() or rest.starts_with("/") { rest } else { " {rest}" }
+}
+
+// Reads the unit of a number from what's before and after its digits.
+internal fn Unit.read_around(prefix: Str, suffix: Str) -> Unit? {
+  rest = try Unit.read(suffix.trim_prefix(" "))
+  if suffix.starts_with(" ") != rest.parts.any(part => part.is_above()) { return none }
+  unit = try Unit.of_distinct((try Unit.read(prefix)).parts + rest.parts)
+  if unit.prefix() == prefix { unit } else { none }
+}
+
 // Reads a unit as it's printed by itself, with each side's parts in any order.
 internal fn Unit.read(text: Str) -> Unit? {
   var parts = List<Part>()
@@ -54,15 +80,19 @@ internal fn Unit.read(text: Str) -> Unit? {
     }
   }
 
-  // A part that's written twice, as in "h/h", is more likely a slip than a way to write no unit.
+  Unit.of_distinct(parts)
+}
+
+// A part that's written twice, as in "h/h", is more likely a slip than a way to write no unit.
+fn Unit.of_distinct(parts: [Part]) -> Unit? {
   unit = Unit.of(parts)
   if unit.parts.size == parts.size { unit } else { none }
 }
 
 // Accents are normalized, so that they can't make two parts that look the same.
 fn Part.read(text: Str) -> Part? {
-  (written, exponent) = text.cut('^')
-  name = unicode.nfc(written)
+  (word, exponent) = text.cut('^')
+  name = unicode.nfc(word)
   if not money_signs.has(name) and not is_word(name) { return none }
   digits = exponent else return Part { name, power: Integer.from_int(1) }
   if digits == "1" or digits.starts_with("0") { return none }
@@ -79,14 +109,16 @@ fn is_word(text: Str) -> Bool {
 
 // Prints as "$/h", "h·kW" or "/day", and as nothing if it's empty.
 pub Unit is Shown {
-  fn text(self) -> Text {
-    var text = @parts.filter(part => part.is_above()).map(part => part.written()).join("·")
-    for part in @parts {
-      if not part.is_above() { text.add("/{part.written()}") }
-    }
+  fn text(self) -> Text { written(@parts) }
+}
 
-    text
+fn written(parts: [Part]) -> Text {
+  var text = parts.filter(part => part.is_above()).map(part => part.written()).join("·")
+  for part in parts {
+    if not part.is_above() { text.add("/{part.written()}") }
   }
+
+  text
 }
 
 fn Part.written(self) -> Text {
