@@ -124,7 +124,8 @@ fn first_places(node: Node) -> Size {
 
   // Ten bits are more than three digits, so this skips only places that are leading zeros.
   leading_bits = value.denominator.magnitude.bit_length() - value.numerator.magnitude.bit_length()
-  var places = max(max(usual_places, node.min_places), leading_bits * 3 / 10)
+  fewest = max(usual_places + node.measure.hidden_places(), node.min_places)
+  var places = max(fewest, leading_bits * 3 / 10)
   while Figure.of(value, places).digit_count() < usual_digits { places += 1 }
   places
 }

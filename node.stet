@@ -4,6 +4,7 @@ import sha256 { Sha256 }
 import ./figure { fits_in, rounds_to }
 import ./fraction { Fraction, Operator }
 import ./limit { Limit }
+import ./measure { Measure }
 import ./name { Name }
 
 internal type Kind =
@@ -22,6 +23,7 @@ internal type Node {
   pub readonly kind: Kind,
   pub readonly operands: List<Frozen<Node>>,
   pub readonly exact: Fraction,
+  pub readonly measure: Measure,
   pub readonly min_places: Size,  // Zeros are added up to here, so that money shows as 25.00.
   pub readonly digest: Digest,
 }
@@ -45,6 +47,7 @@ internal fn record(
   take kind: Kind,
   take operands: List<Frozen<Node>>,
   take exact: Fraction,
+  take measure: Measure,
   min_places: Size,
 ) -> Frozen<Node> {
   proved require kind.gives(operands, exact, min_places)
@@ -52,8 +55,9 @@ internal fn record(
   var hash = Sha256.new()
   hash.add("{kind}\n{min_places}\n")
   if operands.is_empty() { hash.add("{exact}") }
+  if not measure.is_plain() { hash.add(" {measure.unit} {measure.is_percent}\n") }
   for operand in operands { hash.add(operand.digest) }
-  Frozen.of(Node { kind, operands, exact, min_places, digest: hash.digest() })
+  Frozen.of(Node { kind, operands, exact, measure, min_places, digest: hash.digest() })
 }
 
 internal fn Node.name(self) -> Name? {
@@ -61,4 +65,16 @@ internal fn Node.name(self) -> Name? {
     :input(label) | :named(label) => label
     :constant | :arithmetic(_) | :limited(_) | :rounded(_, _) => none
   }
+}
+
+internal fn Node.is_plain_zero(self) -> Bool { @measure.is_plain() and @exact.numerator.is_zero() }
+
+// Returns what a sum, a difference or a limit of the two is written with, or none if they're
+// unlike.
+internal fn Node.common_measure(self, other: Node) -> Measure? {
+  if @is_plain_zero() { return other.measure }
+  if other.is_plain_zero() or @measure == other.measure { return @measure }
+
+  // One is a percent, and the other is a plain number.
+  if @measure.unit == other.measure.unit { Measure.plain() } else { none }
 }

@@ -12,6 +12,7 @@ import ./figure { Figure, is_plain_decimal, is_rounded_text, written_ratio }
 import ./fraction { Operator, Ratio }
 import ./graph { flatten }
 import ./limit { Limit }
+import ./measure { Measure, read_number }
 import ./name { Name }
 import ./node { Node, record }
 import ./outline { outline }
@@ -23,29 +24,41 @@ pub type Step = explanation.Step
 pub type Line = explanation.Line
 pub type Sign = explanation.Sign
 
-pub type Problem = not_a_number(Text) | bad_name(Text) | duplicate_name(Text) | division_by_zero
+pub type Problem =
+  | not_a_number(Text)
+  | bad_name(Text)
+  | duplicate_name(Text)
+  | division_by_zero
+  | unlike_units(Text, Text)  // These are the two sides' units, as `Quantity.unit` gives them.
 
 pub Problem is Shown {
   fn text(self) -> Text {
     match self {
-      :not_a_number(text) => "\"{text}\" isn't a plain decimal number, such as -18.40"
+      :not_a_number(text) => "\"{text}\" isn't a number such as -18.40, $85.00/h, 12 m^2 or 8.25%"
       :bad_name(_) => "a name can't be blank, or have a control character, = or ≈"
       :duplicate_name(text) => "two different quantities are both named {text}"
       :division_by_zero => "a quantity was divided by zero"
+      :unlike_units(left, right) =>
+        "{described(left)} and {described(right)} can't be added, subtracted or compared"
     }
   }
+}
+
+fn described(unit: Str) -> Text {
+  if unit.is_empty() { "a number with no unit" } else { "a number in {unit}" }
 }
 
 // An exact number that remembers how it was reached. It never changes, and is cheap to copy.
 pub type Quantity { internal node: Frozen<Node> }
 
-// Prints as "59.70", or as "≈ 3.333" if that isn't exact.
+// Prints as "$59.70", or as "≈ 3.333 h" if that isn't exact.
 pub Quantity is Shown {
   fn text(self) -> Text {
     claim @is_printed_as(result)
 
     shown = usual_figure(@node)
-    if shown.is_exactly(@node.exact) { "{shown}" } else { "≈ {shown}" }
+    number = @node.measure.write(shown)
+    if shown.is_exactly(@node.exact) { number } else { "≈ {number}" }
   }
 }
 
@@ -56,7 +69,7 @@ spec fn Quantity.is_printed_as(self, text: [u8]) -> Bool {
   is_rounded_text(number, @node.exact) and is_marked != written_ratio(number).equals(@ratio())
 }
 
-// Returns a given number, such as "-18.40", with a name.
+// Returns a given number, such as "-18.40", "$85.00/h" or "8.25%", with a name.
 pub fn input(name: Str, number: Str) -> Quantity fails Problem {
   claim succeeds == (is_plain_decimal(number) and Name.read(name) is not none)
   claim if succeeds { result.ratio().equals(written_ratio(number)) }
@@ -69,25 +82,26 @@ pub fn constant(number: Str) -> Quantity fails Problem {
   claim succeeds == is_plain_decimal(number)
   claim if succeeds { result.ratio().equals(written_ratio(number)) }
 
-  from_figure(Figure.read(number) else fail Problem.not_a_number(number))
+  reading = read_number(number) else fail Problem.not_a_number(number)
+  from_figure(reading.number, reading.measure)
 }
 
 // Returns a constant.
 pub fn from_int(number: Int) -> Quantity {
   claim result.ratio().is_whole(number)
 
-  from_figure(Figure.from_int(number))
+  from_figure(Figure.from_int(number), Measure.plain())
 }
 
 // Returns a constant that's shown with all of its type's places.
 pub fn from_decimal<D: Decimal>(number: D) -> Quantity {
   claim result.is_units(number.units, D.places)
 
-  from_figure(Figure { units: Integer.from_int(number.units), places: D.places })
+  from_figure(Figure { units: Integer.from_int(number.units), places: D.places }, Measure.plain())
 }
 
-fn from_figure(number: Figure) -> Quantity {
-  Quantity { node: record(:constant, [], number.value(), number.places) }
+fn from_figure(number: Figure, take measure: Measure) -> Quantity {
+  Quantity { node: record(:constant, [], number.value(), measure, number.places) }
 }
 
 // Returns the same number with a name.
@@ -99,54 +113,64 @@ pub fn Quantity.named(self, text: Str) -> Quantity fails Problem {
 
   label = Name.read(text) else fail Problem.bad_name(text)
   if @node.kind is :constant {
-    Quantity { node: record(:input(label), [], @value(), @node.min_places) }
+    Quantity { node: record(:input(label), [], @value(), @node.measure, @node.min_places) }
   } else {
-    Quantity { node: record(:named(label), [@node], @value(), @node.min_places) }
+    Quantity { node: record(:named(label), [@node], @value(), @node.measure, @node.min_places) }
   }
 }
 
-pub fn Quantity.plus(self, other: Quantity) -> Quantity {
-  claim result.is_result_of(self, :plus, other)
+// This fails unless the two have the same unit, or one is a plain zero. So do `minus`, `at_most`
+// and `at_least`.
+pub fn Quantity.plus(self, other: Quantity) -> Quantity fails Problem {
+  claim if succeeds { result.is_result_of(self, :plus, other) }
 
-  @apply(:plus, other) else never
+  @apply(:plus, other, @common_measure(other)) else never
 }
 
-pub fn Quantity.minus(self, other: Quantity) -> Quantity {
-  claim result.is_result_of(self, :minus, other)
+pub fn Quantity.minus(self, other: Quantity) -> Quantity fails Problem {
+  claim if succeeds { result.is_result_of(self, :minus, other) }
 
-  @apply(:minus, other) else never
+  @apply(:minus, other, @common_measure(other)) else never
 }
 
 pub fn Quantity.times(self, other: Quantity) -> Quantity {
   claim result.is_result_of(self, :times, other)
 
-  @apply(:times, other) else never
+  unit = @node.measure.unit.times(other.node.measure.unit)
+  @apply(:times, other, Measure.of(unit)) else never
 }
 
 pub fn Quantity.divided_by(self, other: Quantity) -> Quantity fails Problem {
   claim fails == (other.value().numerator.value() == 0)
   claim if succeeds { result.is_result_of(self, :divided_by, other) }
 
-  @apply(:divided_by, other) else fail Problem.division_by_zero
+  unit = @node.measure.unit.divided_by(other.node.measure.unit)
+  @apply(:divided_by, other, Measure.of(unit)) else fail Problem.division_by_zero
 }
 
-fn Quantity.apply(self, operator: Operator, other: Quantity) -> Quantity? {
+fn Quantity.common_measure(self, other: Quantity) -> Measure fails Problem {
+  @node.common_measure(other.node) else fail Problem.unlike_units(@unit(), other.unit())
+}
+
+fn Quantity.apply(self, operator: Operator, other: Quantity, take measure: Measure) -> Quantity? {
   value = try @node.exact.apply(operator, other.node.exact)
 
   // A product keeps the two places of money, but doesn't take on all of a rate's.
   most = max(@node.min_places, other.node.min_places)
   places = if operator is :plus | :minus { most } else { min(most, 2) }
-  Quantity { node: record(:arithmetic(operator), [@node, other.node], value, places) }
+  Quantity { node: record(:arithmetic(operator), [@node, other.node], value, measure, places) }
 }
 
 spec fn Quantity.is_result_of(self, left: Quantity, operator: Operator, right: Quantity) -> Bool {
   @ratio().equals(left.ratio().combined(operator, right.ratio()))
 }
 
-// Returns the total of the terms, which is 0 if there are none.
-pub fn sum(terms: [Quantity]) -> Quantity {
-  claim result.ratio().equals(all_combined(0, :plus, terms))
+// Returns the total of the terms, which is a plain zero if there are none. This fails if any two of
+// them are unlike.
+pub fn sum(terms: [Quantity]) -> Quantity fails Problem {
+  claim if succeeds { result.ratio().equals(all_combined(0, :plus, terms)) }
 
+  check_alike(terms)
   var total = from_int(0)
   for at, term in terms {
     // The lemma needs this of the terms so far, and gives it back for one more.
@@ -157,6 +181,12 @@ pub fn sum(terms: [Quantity]) -> Quantity {
   }
 
   total
+}
+
+// The running total isn't enough to go by, since that of 3 and -3 would fit $5.
+fn check_alike(terms: [Quantity]) fails Problem {
+  first = terms.first_where(term => not term.node.is_plain_zero()) else return
+  for term in terms { _ = first.common_measure(term) }
 }
 
 // Returns the product of the factors, which is 1 if there are none.
@@ -182,37 +212,55 @@ spec fn all_combined(start: Int, operator: Operator, quantities: [Quantity]) -> 
 }
 
 // Returns the lesser of this amount and the cap.
-pub fn Quantity.at_most(self, cap: Quantity) -> Quantity {
-  claim not cap.value().is_below(result.value()) and not @value().is_below(result.value())
-  claim result.value() == @value() or result.value() == cap.value()
+pub fn Quantity.at_most(self, cap: Quantity) -> Quantity fails Problem {
+  claim if succeeds {
+    not cap.value().is_below(result.value()) and not @value().is_below(result.value())
+  }
+
+  claim if succeeds { result.value() == @value() or result.value() == cap.value() }
 
   @limited(:cap, cap)
 }
 
 // Returns the greater of this amount and the minimum.
-pub fn Quantity.at_least(self, minimum: Quantity) -> Quantity {
-  claim not result.value().is_below(minimum.value()) and not result.value().is_below(@value())
-  claim result.value() == @value() or result.value() == minimum.value()
+pub fn Quantity.at_least(self, minimum: Quantity) -> Quantity fails Problem {
+  claim if succeeds {
+    not result.value().is_below(minimum.value()) and not result.value().is_below(@value())
+  }
+
+  claim if succeeds {
+    result.value() == @value() or result.value() == minimum.value()
+  }
 
   @limited(:minimum, minimum)
 }
 
-fn Quantity.limited(self, rule: Limit, bound: Quantity) -> Quantity {
+fn Quantity.limited(self, rule: Limit, bound: Quantity) -> Quantity fails Problem {
+  measure = @common_measure(bound)
   chosen = if rule.applies(@node.exact, bound.node.exact) { bound.node } else { @node }
+  places = max(chosen.min_places, measure.hidden_places())  // A plain 0 may become 0%.
+  Quantity { node: record(:limited(rule), [@node, bound.node], copy chosen.exact, measure, places) }
+}
+
+// Rounds to a number of decimal places, which for a percent are counted as it's shown. Later steps
+// use the rounded value.
+pub fn Quantity.rounded(self, places: Size, rounding: Round) -> Quantity {
+  spec counted = if @is_percent() { places + 2 } else { places }
+  claim figure.rounds_to(@value().ratio(), counted, rounding, result.value().ratio())
+
+  bare_places = places + @node.measure.hidden_places()
+  value = figure.round(@node.exact, bare_places, rounding)
   Quantity {
-    node: record(:limited(rule), [@node, bound.node], copy chosen.exact, chosen.min_places),
+    node: record(:rounded(bare_places, rounding), [@node], value, @node.measure, bare_places),
   }
 }
 
-// Rounds to a number of decimal places. Later steps use the rounded value.
-pub fn Quantity.rounded(self, places: Size, rounding: Round) -> Quantity {
-  claim figure.rounds_to(@value().ratio(), places, rounding, result.value().ratio())
+// Returns the unit, such as "$/h", "h·kW" or "/day". It's "" if there's none, as for a percent.
+pub fn Quantity.unit(self) -> Text { "{@node.measure.unit}" }
 
-  value = figure.round(@node.exact, places, rounding)
-  Quantity { node: record(:rounded(places, rounding), [@node], value, places) }
-}
+pub fn Quantity.is_percent(self) -> Bool { @node.measure.is_percent }
 
-// Returns the exact answer.
+// Returns the exact answer as a bare number, which is 0.0825 for 8.25%.
 pub fn Quantity.value(self) -> Fraction {
   claim result.ratio() == @ratio()
 

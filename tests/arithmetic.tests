@@ -85,13 +85,17 @@ test "a problem says what went wrong" {
     :bad_name("a\nb"),
     :duplicate_name("tax"),
     :division_by_zero,
+    :unlike_units("$", "h"),
+    :unlike_units("", "$/h"),
   ]
 
   expect problems.map(problem => "{problem}") == [
-    `"1,50" isn't a plain decimal number, such as -18.40`,
+    `"1,50" isn't a number such as -18.40, $85.00/h, 12 m^2 or 8.25%`,
     "a name can't be blank, or have a control character, = or ≈",
     "two different quantities are both named tax",
     "a quantity was divided by zero",
+    "a number in $ and a number in h can't be added, subtracted or compared",
+    "a number with no unit and a number in $/h can't be added, subtracted or compared",
   ]
 }
 

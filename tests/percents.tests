@@ -1,0 +1,40 @@
+import showwork { Quantity, constant, from_int, input, product, sum }
+
+type Rate = Decimal(4)
+
+test "a percent is its bare number, and has no unit" {
+  rate = input("tax rate", "8.25%")
+  expect "{rate}" == "8.25%" and rate.is_percent() and rate.unit() == ""
+  expect rate.value() == constant("0.0825").value() and rate.to_decimal<Rate>() == 0.0825
+}
+
+fn meetings(left: Str, right: Str) -> Text {
+  (a, b) = (constant(left), constant(right))
+  "{a.plus(b)} {sum([a, b])} {a.minus(b)} {a.at_most(b)} {a.at_least(b)}"
+}
+
+test "a sum, a difference or a limit of two percents is a percent" {
+  expect meetings("6%", "2.25%") == "8.25% 8.25% 3.75% 2.25% 6%"
+  expect meetings("12%", "10%") == "22% 22% 2% 10% 12%"
+}
+
+test "a plain zero takes a percent sign, and any other plain number removes it" {
+  expect meetings("-5%", "0") == "-5% -5% -5% -5% 0%"
+  expect meetings("0", "5%") == "5% 5% -5% 0% 5%"
+  expect meetings("1", "8.25%") == "1.0825 1.0825 0.9175 0.0825 1"
+}
+
+fn products(a: Quantity, b: Quantity) -> Text {
+  "{a.times(b)} {b.times(a)} {a.divided_by(b)} {b.divided_by(a)} {product([a, b])} {product([a])}"
+}
+
+test "a product or a quotient gives what the bare number would" {
+  (percent, bare) = each(("8.25%", "0.0825"), ("50%", "0.50"), ("100%", "1.00"))
+  other = constant(each("1", "200", "$3.00", "10%"))
+  expect products(constant(percent), other) == products(constant(bare), other)
+}
+
+test "a percent is rounded to the places that it shows" {
+  rate = constant("8.25%").plus(from_int(0)).named("rate")
+  expect [0, 1, 3].map(places => "{rate.rounded(places, :half_up)}") == ["8%", "8.3%", "8.250%"]
+}
