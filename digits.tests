@@ -1,4 +1,6 @@
+import ./formula { Term }
 import ./graph { flatten }
+import ./measure { Measure }
 import ./outline { outline }
 import ./showwork { Quantity, constant, from_int, input }
 
@@ -9,7 +11,8 @@ fn workings(answers: [Quantity]) -> List<Working> {
 // Returns each step that isn't an input, as "operands: answer".
 fn numbers(answers: [Quantity]) -> List<Text> {
   workings(answers).map(working => {
-    "{working.formula.written_with(working.figures.map(shown => "{shown}"))}: {working.answer_figure}"
+    terms = working.figures.map(shown => Term { text: "{shown}" })
+    "{working.formula.written_with(terms, Measure.plain())}: {working.answer_figure}"
   })
 }
 

@@ -3,7 +3,9 @@
 import unicode
 import ./digits { choose_digits, is_working_of }
 import ./figure { Figure, is_rounded_text, written_ratio }
+import ./formula { Term }
 import ./limit { Limit }
+import ./measure { Measure }
 import ./outline { Draft }
 import ./working { Working }
 
@@ -89,7 +91,7 @@ spec fn says_it_applies(note: [u8], limit: Limit) -> Bool {
 fn write_input(draft: Draft) -> Input {
   claim if draft.formula is none { result.states(draft) }
 
-  Input { name: "{draft.name}", number: "{given_figure(draft)}" }
+  Input { name: "{draft.name}", number: draft.node.measure.write(given_figure(draft)) }
 }
 
 fn given_figure(draft: Draft) -> Figure { Figure.of(draft.node.exact, draft.node.min_places) }
@@ -98,16 +100,20 @@ fn write_step(draft: Draft, working: Working, drafts: [Draft], results: [Figure]
   proved require is_working_of(working, draft)
   claim result.states(draft)
 
-  var names = List<Text>(), notes = List<Text>()
+  var names = List<Term>(), figures = List<Term>(), notes = List<Text>()
   for at, operand in draft.operands {
     shown = working.figures[at]
+    measure = operand.node.measure
+    figures.push(Term { text: measure.write(shown), is_compound: measure.unit.is_compound() })
     if operand.step is some(step) {
-      names.push("{drafts[step].name}")
+      names.push(Term { text: "{drafts[step].name}" })
       if shown != results[step] {
-        _ = notes.push_unique("This step needs more digits of {names[at]} than are shown above.")
+        _ = notes.push_unique(
+          "This step needs more digits of {names[at].text} than are shown above."
+        )
       }
     } else {
-      names.push("{shown}")
+      names.push(figures[at])
     }
   }
 
@@ -115,10 +121,11 @@ fn write_step(draft: Draft, working: Working, drafts: [Draft], results: [Figure]
     notes.insert(0, verdict(limit, names, working.operands[0].compare(working.operands[1])))
   }
 
-  Step { name: "{draft.name}", lines: lines_of(working, names), notes }
+  lines = lines_of(working, names, figures, draft.node.measure)
+  Step { name: "{draft.name}", lines, notes }
 }
 
-fn lines_of(working: Working, names: [Text]) -> List<Line> {
+fn lines_of(working: Working, names: [Term], figures: [Term], measure: Measure) -> List<Line> {
   // The last line is the result, and has an equals sign just when that's exactly true.
   claim result.last() is some(last) and (last.sign == :equals) == working.is_answer_exact()
   claim result.last() is some(last) and working.answer_figure.is_written_as(last.text)
@@ -127,12 +134,12 @@ fn lines_of(working: Working, names: [Text]) -> List<Line> {
   claim every line in result[..result.size - 1] {
     line.sign == :approximately
       or working.are_operands_exact()
-      or line.text == working.formula.written_with(names)
+      or line.text == working.formula.written_with(names, measure)
   }
 
-  formula = working.formula.written_with(names)
-  numbers = working.formula.written_with(working.figures.map(shown => "{shown}"))
-  answer = "{working.answer_figure}"
+  formula = working.formula.written_with(names, measure)
+  numbers = working.formula.written_with(figures, measure)
+  answer = measure.write(working.answer_figure)
 
   var lines = List<Line>()
   if formula != numbers { lines.push(Line { sign: :equals, text: formula }) }
@@ -149,7 +156,7 @@ fn sign(is_exact: Bool) -> Sign {
 }
 
 // `order` is -1, 0 or 1 as the amount is less than, equal to or greater than the bound.
-fn verdict(limit: Limit, names: [Text], order: Int) -> Text {
+fn verdict(limit: Limit, names: [Term], order: Int) -> Text {
   claim says_it_applies(result, limit) == (order == if limit == :cap { 1 } else { -1 })
 
   comparison = if order < 0 { "less than" } else if order > 0 { "more than" } else { "the same as" }
@@ -159,7 +166,7 @@ fn verdict(limit: Limit, names: [Text], order: Int) -> Text {
     else => "doesn't apply"
   }
 
-  "The {limit} {effect}, because {names[0]} is {comparison} {names[1]}."
+  "The {limit} {effect}, because {names[0].text} is {comparison} {names[1].text}."
 }
 
 // The inputs come first, and a blank line comes before each step. The last line has no line ending.

@@ -3,6 +3,7 @@
 import ./figure { Figure, ratios_of }
 import ./fraction { Fraction, Operator, Ratio }
 import ./limit { Limit }
+import ./measure { Measure }
 
 // An operand is a position in a list, so that one formula serves for both names and numbers.
 internal type Expression = operand(Size) | operation(Operator, Expression, Expression)
@@ -11,15 +12,20 @@ internal type Expression = operand(Size) | operation(Operator, Expression, Expre
 // "0.333… × 3, rounded downward" come to 1, so the product needs a step of its own.
 internal type Formula = arithmetic(Expression) | limited(Limit) | rounded(Size, Round)
 
-// Writes the formula with these names or numbers as its operands.
-internal fn Formula.written_with(self, terms: [Text]) -> Text {
+// A name or a number. `is_compound` says that it's a number whose unit has a / or a ·.
+internal data Term { text: Text, is_compound: Bool = false }
+
+// Writes the formula with these terms as its operands. `measure` is that of its result.
+internal fn Formula.written_with(self, terms: [Term], measure: Measure) -> Text {
   match self {
     :arithmetic(expression) => expression.written_with(terms)
-    :limited(:cap) => "{terms[0]}, capped at {terms[1]}"
-    :limited(:minimum) => "{terms[0]}, with a minimum of {terms[1]}"
-    :rounded(0, rounding) => "{terms[0]}, rounded to a whole number ({direction(rounding)})"
-    :rounded(places, rounding) =>
-      "{terms[0]}, rounded to {places.with_noun("place", "places")} ({direction(rounding)})"
+    :limited(:cap) => "{terms[0].text}, capped at {terms[1].text}"
+    :limited(:minimum) => "{terms[0].text}, with a minimum of {terms[1].text}"
+    :rounded(bare_places, rounding) => {
+      places = bare_places - measure.hidden_places()
+      goal = if places == 0 { "a whole number" } else { places.with_noun("place", "places") }
+      "{terms[0].text}, rounded to {goal} ({direction(rounding)})"
+    }
   }
 }
 
@@ -35,9 +41,9 @@ table direction(rounding: Round) -> Str {
 
 type Side = left | right
 
-fn Expression.written_with(self, terms: [Text]) -> Text {
+fn Expression.written_with(self, terms: [Term]) -> Text {
   match self {
-    :operand(at) => terms[at]
+    :operand(at) => terms[at].text
     :operation(operator, left, right) => {
       before = left.written_inside(operator, :left, terms)
       after = right.written_inside(operator, :right, terms)
@@ -46,10 +52,11 @@ fn Expression.written_with(self, terms: [Text]) -> Text {
   }
 }
 
-fn Expression.written_inside(self, outer: Operator, side: Side, terms: [Text]) -> Text {
+fn Expression.written_inside(self, outer: Operator, side: Side, terms: [Term]) -> Text {
   text = @written_with(terms)
   is_enclosed = match self {
-    :operand(_) => text.starts_with("-")
+    :operand(at) =>
+      text.starts_with("-") or (outer == :divided_by and side == :right and terms[at].is_compound)
     :operation(inner, _, _) => needs_parentheses(outer, inner, side)
   }
 

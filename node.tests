@@ -13,6 +13,13 @@ test "every part of a history is in its digest" {
     constant("2.0"),
     input("a", "3"),
     input("a", "2.0"),
+    input("a", "2 kg"),
+    input("a", "2 lb"),
+    input("a", "2/lb"),
+    input("a", "2.00"),
+    input("a", "200%"),
+    constant("2 {long}x"),
+    constant("2 {long}y"),
     a.named("b"),
     a.named("c"),
     b.named("c"),

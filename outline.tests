@@ -1,3 +1,4 @@
+import ./formula { Term }
 import ./graph { flatten }
 import ./showwork { Quantity, constant, from_int, input, sum }
 
@@ -6,11 +7,11 @@ fn formulas(answers: [Quantity]) -> List<Text> {
   drafts = outline(flatten(answers.map(answer => answer.node)))
   drafts.filter_map(draft => {
     terms = draft.operands.map(operand => match operand.step {
-      some(step) => "{drafts[step].name}"
-      none => "{operand.node.exact}"
+      some(step) => Term { text: "{drafts[step].name}" }
+      none => Term { text: "{operand.node.exact}" }
     })
 
-    "{draft.name}: {(try draft.formula).written_with(terms)}"
+    "{draft.name}: {(try draft.formula).written_with(terms, draft.node.measure)}"
   })
 }
 

@@ -38,3 +38,22 @@ test "a percent is rounded to the places that it shows" {
   rate = constant("8.25%").plus(from_int(0)).named("rate")
   expect [0, 1, 3].map(places => "{rate.rounded(places, :half_up)}") == ["8%", "8.3%", "8.250%"]
 }
+
+test "a tax rate is shown as a percent, and money with its commas" {
+  subtotal = input("subtotal", each("$87350.00", "$87,350.00"))
+  tax = subtotal.times(input("tax rate", "8.25%")).rounded(2, :half_up).named("tax")
+  expect "{tax} {subtotal.plus(tax)}" == "$7,206.38 $94,556.38"
+  expect "{tax.explain().steps[0]}" == """
+    tax before rounding = subtotal × tax rate
+                        = $87,350.00 × 8.25%
+                        = $7,206.375
+    """
+}
+
+test "a step counts a percent's places as they're shown" {
+  rate = input("rate", "8.25%")
+  expect [0, 1].map(places => rate.rounded(places, :up).explain().steps[0].lines[1].text) == [
+    "8.25%, rounded to a whole number (away from zero)",
+    "8.25%, rounded to 1 place (away from zero)",
+  ]
+}

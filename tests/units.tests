@@ -1,4 +1,4 @@
-import showwork { Quantity, constant, from_int, input, product, sum }
+import showwork { Input, Quantity, constant, from_int, input, product, sum }
 
 type Usd = Decimal(2)
 
@@ -99,4 +99,68 @@ test "a malformed number is refused" {
   )
   expect constant(text) fails :not_a_number(_)
   expect input("x", text) fails :not_a_number(_)
+}
+
+test "every number in an explanation shows its unit" {
+  hours = input("time", "100 min").divided_by(constant("60 min/h")).named("hours")
+  labor = hours.times(input("rate", "$85.00/h")).rounded(2, :half_up).named("labor")
+  due = labor.at_most(input("quote", "$140.00")).named("due")
+  expect "{due}" == "$140.00"
+  expect due.explain().inputs[1] == Input { name: "rate", number: "$85.00/h" }
+  expect "{due.explain()}" == """
+    time = 100 min
+    rate = $85.00/h
+    quote = $140.00
+
+    hours = time ÷ (60 min/h)
+          = 100 min ÷ (60 min/h)
+          ≈ 1.666667 h
+
+    labor before rounding = hours × rate
+                          ≈ 1.666667 h × $85.00/h
+                          ≈ $141.6667
+
+    labor = labor before rounding, rounded to 2 places (halves away from zero)
+          ≈ $141.6667, rounded to 2 places (halves away from zero)
+          = $141.67
+
+    due = labor, capped at quote
+        = $141.67, capped at $140.00
+        = $140.00
+      The cap applies, because labor is more than quote.
+    """
+}
+
+fn lines(quantity: Quantity) -> List<Text> {
+  quantity.explain().steps.flat_map(step => step.lines.map(line => line.text))
+}
+
+fn quotient(top: Str, bottom: Str) -> Text {
+  lines(input("a", top).divided_by(input("b", bottom)))[1]
+}
+
+test "a divisor's unit can't be taken for more of the formula" {
+  expect quotient("6 m/s", "2 m/s") == "6 m/s ÷ (2 m/s)"
+  expect ["2 h·kW", "2/day", "$2 h", "-$2/h"].map(divisor => quotient("6", divisor))
+    == ["6 ÷ (2 h·kW)", "6 ÷ (2/day)", "6 ÷ ($2 h)", "6 ÷ (-$2/h)"]
+  expect ["2 m^2", "$2", "2%"].map(divisor => quotient("6", divisor))
+    == ["6 ÷ 2 m^2", "6 ÷ $2", "6 ÷ 2%"]
+  expect lines(from_int(6).divided_by(input("m/s", "2 m/s")))[0] == `6 ÷ "m/s"`
+}
+
+test "a limit's note shows a constant as it was written" {
+  balance = constant("$40.00").minus(constant("$55.00")).named("balance")
+  expect balance.at_least(constant("0")).explain().steps[1].notes
+    == ["The minimum applies, because balance is less than 0."]
+  expect balance.at_most(constant("$1000")).explain().steps[1].notes
+    == ["The cap doesn't apply, because balance is less than $1,000."]
+}
+
+test "numbers that differ only in their units are different quantities" {
+  (a, b) = each(("5 kg", "5 lb"), ("5", "$5"), ("50%", "0.50"))
+  expect input("load", a).times(input("load", b)).explain() fails :duplicate_name("load")
+}
+
+test "commas and the order of parts don't make a second quantity" {
+  expect input("rate", "$1,250/h/kW").plus(input("rate", "$1250/kW/h")).explain().inputs.size == 1
 }
