@@ -99,14 +99,18 @@ fn Entry.unchanged_operand(self, entries: [Entry]) -> Id? {
   }
 
   match (@node.kind, @operands[..]) {
-    (:arithmetic(:plus), [a, b]) if entries[a].is_constant(0) => b
-    (:arithmetic(:times), [a, b]) if entries[a].is_constant(1) => b
+    (:arithmetic(:plus), [a, b]) if entries[a].is_constant(0) and @is_like(entries[b]) => b
+    (:arithmetic(:times), [a, b]) if entries[a].is_constant(1) and @is_like(entries[b]) => b
+    (_, [a, ..]) if not @is_like(entries[a]) => none
     (:arithmetic(:plus | :minus), [a, b]) if entries[b].is_constant(0) => a
     (:arithmetic(:times | :divided_by), [a, b]) if entries[b].is_constant(1) => a
     (:rounded(_, _), [a]) if entries[a].node.exact == @node.exact => a
     else => none
   }
 }
+
+// Whether the two are written with the same unit or percent sign.
+internal fn Entry.is_like(self, other: Entry) -> Bool { @node.measure == other.node.measure }
 
 fn Entry.is_constant(self, number: Int) -> Bool {
   claim result == (@node.kind is :constant and @node.exact.ratio().is_whole(number))

@@ -50,6 +50,21 @@ test "operations that only look trivial are kept" {
   expect listed([a.times(input("count", "1")), a.at_most(from_int(9))]) == "a count × cap"
 }
 
+test "a trivial operation is left out only if it keeps the unit and the percent sign" {
+  (price, rate, zero) = (input("price", "$5"), input("rate", "5%"), input("zero", "0"))
+  expect listed([sum([price, constant("$0")]).times(constant("100%")), sum([rate, constant("0%")])])
+    == "price rate"
+  expect listed([
+    price.times(constant("1 h")),
+    constant("1 h").times(price),
+    price.divided_by(constant("$1")),
+  ]) == "price × × ÷"
+  expect listed([zero.plus(constant("$0")), constant("0%").plus(zero), zero.minus(constant("0 h"))])
+    == "zero + + -"
+  expect listed([rate.times(from_int(1)), product([rate]), rate.divided_by(from_int(1))])
+    == "rate × × ÷"
+}
+
 test "an input of 0 is kept" {
   (a, tip) = (input("a", "2.5"), input("tip", "0"))
   expect listed([a.plus(tip), tip.plus(a), a.minus(tip)]) == "a tip + + -"

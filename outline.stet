@@ -96,7 +96,10 @@ fn choose_steps(entries: [Entry], uses: [Int]) -> List<Bool> {
   for id, entry in entries {
     for operand in entry.operands {
       kind = entries[operand].node.kind
-      if kind is not :constant and (uses[operand] > 1 or not can_fold(kind, entry.node.kind)) {
+      if kind is :constant { continue }
+      if uses[operand] > 1
+          or not can_fold(kind, entry.node.kind)
+          or fits_as_zero(entries[operand], entry) {
         has_step[operand] = true
         numbers[operand] = 1
       }
@@ -127,6 +130,14 @@ table can_fold(inner: Kind, outer: Kind) -> Bool {
   :arithmetic(_) | :arithmetic(_) => true
   :arithmetic(_) or :limited(_) or :rounded(_, _) | :named(_) => true
   _              | _              => false
+}
+
+// A plain zero that takes on a unit has to be seen to be zero. Folded in, it would read as if
+// unlike things were added, as in "$5 + 3 - 3".
+fn fits_as_zero(inner: Entry, outer: Entry) -> Bool {
+  outer.node.kind is :arithmetic(:plus | :minus)
+    and inner.node.is_plain_zero()
+    and not inner.is_like(outer)
 }
 
 // Returns an entry's formula, and adds its operands to `used`.

@@ -1,6 +1,6 @@
 import ./formula { Term }
 import ./graph { flatten }
-import ./showwork { Quantity, constant, from_int, input, sum }
+import ./showwork { Quantity, constant, from_int, input, product, sum }
 
 // Returns each step that isn't an input, as "name: formula".
 fn formulas(answers: [Quantity]) -> List<Text> {
@@ -81,4 +81,16 @@ test "a long sum is split into running totals" {
 
 test "a name can stand for another, or for what folds to a constant" {
   expect formulas([a().named("c"), sum([from_int(7)]).named("d")]) == ["c: a", "d: 7"]
+}
+
+test "a zero that's worked out gets a step if it takes on a unit or a percent sign" {
+  (zero, other) = (b().minus(from_int(3)), input("x", each("$5", "5%")))
+  expect formulas([other.plus(zero).named("c")]) == ["step 1: b - 3", "c: x + step 1"]
+  expect formulas([zero.minus(other).named("c")]) == ["step 1: b - 3", "c: step 1 - x"]
+  expect formulas([zero.times(other).named("c")]) == ["c: (b - 3) × x"]
+  expect formulas([a().plus(zero).named("c")]) == ["c: a + b - 3"]
+}
+
+test "a product that starts with a percent shows only its factors" {
+  expect formulas([product([input("rate", "5%"), a(), b()]).named("c")]) == ["c: rate × a × b"]
 }

@@ -199,7 +199,10 @@ pub fn product(factors: [Quantity]) -> Quantity {
     invariant total.ratio().equals(all_combined(1, :times, factors[..at]))
 
     proof one_more_combined(1, :times, factors, at, total.ratio())
-    total = total.times(factor)
+
+    // 1 times a percent isn't trivial, so it would put a "1 ×" in the formula.
+    is_start = at == 0 and factor.is_percent() and factors.size > 1
+    total = if is_start { factor } else { total.times(factor) }
   }
 
   total

@@ -164,3 +164,13 @@ test "numbers that differ only in their units are different quantities" {
 test "commas and the order of parts don't make a second quantity" {
   expect input("rate", "$1,250/h/kW").plus(input("rate", "$1250/kW/h")).explain().inputs.size == 1
 }
+
+test "multiplying by 1 h isn't trivial" {
+  expect "{input("power", "3 kW").times(constant("1 h")).named("energy").explain()}" == """
+    power = 3 kW
+
+    energy = power × 1 h
+           = 3 kW × 1 h
+           = 3 h·kW
+    """
+}
