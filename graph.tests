@@ -6,6 +6,7 @@ fn listed(answers: [Quantity]) -> Text {
     :constant => none
     :input(name) | :named(name) => some("{name}")
     :arithmetic(operator) => some(Text(operator.symbol))
+    :as_percent => some(Text("%"))
     :limited(limit) => some("{limit}")
     :rounded(_, _) => some(Text("round"))
   })

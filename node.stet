@@ -11,6 +11,7 @@ internal type Kind =
   | constant
   | input(Name)
   | named(Name)
+  | as_percent
   | arithmetic(Operator)
   | limited(Limit)  // The operands are the amount and the bound.
   | rounded(Size, Round)
@@ -33,7 +34,7 @@ internal type Node {
 spec fn Kind.gives(self, operands: [Frozen<Node>], value: Fraction, places: Size) -> Bool {
   match (self, operands) {
     (:constant | :input(_), []) => fits_in(value, places)
-    (:named(_), [a]) => value == a.exact
+    (:named(_) | :as_percent, [a]) => value == a.exact
     (:arithmetic(operator), [a, b]) =>
       value.ratio().equals(a.exact.ratio().combined(operator, b.exact.ratio()))
     (:limited(limit), [a, b]) =>
@@ -63,7 +64,7 @@ internal fn record(
 internal fn Node.name(self) -> Name? {
   match @kind {
     :input(label) | :named(label) => label
-    :constant | :arithmetic(_) | :limited(_) | :rounded(_, _) => none
+    :constant | :as_percent | :arithmetic(_) | :limited(_) | :rounded(_, _) => none
   }
 }
 

@@ -21,6 +21,7 @@ test "every part of a history is in its digest" {
     constant("2 {long}x"),
     constant("2 {long}y"),
     a.named("b"),
+    a.as_percent(),
     a.named("c"),
     b.named("c"),
     a.plus(b),

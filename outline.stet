@@ -127,9 +127,9 @@ spec fn gives_names_steps(entries: [Entry], has_step: [Bool]) -> Bool {
 
 // Whether one operation can be written inside the formula of another that uses it.
 table can_fold(inner: Kind, outer: Kind) -> Bool {
-  :arithmetic(_) | :arithmetic(_) => true
-  :arithmetic(_) or :limited(_) or :rounded(_, _) | :named(_) => true
-  _              | _              => false
+  :arithmetic(_) | :arithmetic(_) or :as_percent => true
+  :arithmetic(_) or :as_percent or :limited(_) or :rounded(_, _) | :named(_) => true
+  _              | _                             => false
 }
 
 // A plain zero that takes on a unit has to be seen to be zero. Folded in, it would read as if
@@ -141,6 +141,7 @@ fn fits_as_zero(inner: Entry, outer: Entry) -> Bool {
 }
 
 // Returns an entry's formula, and adds its operands to `used`.
+// allow(may-not-terminate): it only looks through a name and a percent.
 fn formula_of(entry: Entry, entries: [Entry], has_step: [Bool], edit used: List<Id>) -> Formula? {
   proved require are_linked(entries), entry.is_linked(entries, entries.size)
   proved require gives_names_steps(entries, has_step), used.is_empty()
@@ -149,21 +150,22 @@ fn formula_of(entry: Entry, entries: [Entry], has_step: [Bool], edit used: List<
     none => entry.node.kind is :input(_)
   }
 
-  is_folded = entry.node.kind is :named(_) and not has_step[entry.operands[0]]
-  top = if is_folded { entries[entry.operands[0]] } else { entry }
-  match top.node.kind {
+  match entry.node.kind {
     :input(_) => none
-    :constant | :named(_) => {
-      used.push(entry.operands[0])
+    :constant | :named(_) | :as_percent => {
+      id = entry.operands[0]
+      is_folded = not has_step[id] and entries[id].node.kind is not :constant
+      if is_folded { return formula_of(entries[id], entries, has_step, edit used) }
+      used.push(id)
       :arithmetic(:operand(0))
     }
-    :arithmetic(operator) => :arithmetic(operation(operator, top, entries, has_step, edit used))
+    :arithmetic(operator) => :arithmetic(operation(operator, entry, entries, has_step, edit used))
     :limited(limit) => {
-      used.extend(top.operands)
+      used.extend(entry.operands)
       :limited(limit)
     }
     :rounded(places, rounding) => {
-      used.extend(top.operands)
+      used.extend(entry.operands)
       :rounded(places, rounding)
     }
   }
@@ -232,7 +234,7 @@ fn Namer.new(entries: [Entry], uses: [Int]) -> Namer {
     if uses[amount] > 1 { continue }
     match entry.node.kind {
       :constant | :input(_) | :arithmetic(_) => continue
-      :named(_) => {}
+      :named(_) | :as_percent => {}
       :limited(limit) => namer.describe(amount, name.followed_by("before the {limit}"))
       :rounded(_, _) => namer.describe(amount, name.followed_by("before rounding"))
     }

@@ -30,6 +30,7 @@ pub type Problem =
   | duplicate_name(Text)
   | division_by_zero
   | unlike_units(Text, Text)  // These are the two sides' units, as `Quantity.unit` gives them.
+  | percent_of_unit(Text)
 
 pub Problem is Shown {
   fn text(self) -> Text {
@@ -40,6 +41,7 @@ pub Problem is Shown {
       :division_by_zero => "a quantity was divided by zero"
       :unlike_units(left, right) =>
         "{described(left)} and {described(right)} can't be added, subtracted or compared"
+      :percent_of_unit(unit) => "{described(unit)} can't be shown as a percent"
     }
   }
 }
@@ -116,6 +118,22 @@ pub fn Quantity.named(self, text: Str) -> Quantity fails Problem {
     Quantity { node: record(:input(label), [], @value(), @node.measure, @node.min_places) }
   } else {
     Quantity { node: record(:named(label), [@node], @value(), @node.measure, @node.min_places) }
+  }
+}
+
+// Returns the same number, shown as a percent, so 0.5 becomes 50%. This fails if it has a unit.
+pub fn Quantity.as_percent(self) -> Quantity fails Problem {
+  claim succeeds == @node.measure.unit.is_empty()
+  claim if succeeds { result.value() == @value() and result.is_percent() }
+
+  if not @node.measure.unit.is_empty() { fail Problem.percent_of_unit(@unit()) }
+  if @is_percent() { return self }
+  percent = Measure.percent()
+  places = max(@node.min_places, percent.hidden_places())
+  if @node.kind is :constant {
+    Quantity { node: record(:constant, [], @value(), percent, places) }
+  } else {
+    Quantity { node: record(:as_percent, [@node], @value(), percent, places) }
   }
 }
 

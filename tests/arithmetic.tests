@@ -87,6 +87,7 @@ test "a problem says what went wrong" {
     :division_by_zero,
     :unlike_units("$", "h"),
     :unlike_units("", "$/h"),
+    :percent_of_unit("$"),
   ]
 
   expect problems.map(problem => "{problem}") == [
@@ -96,6 +97,7 @@ test "a problem says what went wrong" {
     "a quantity was divided by zero",
     "a number in $ and a number in h can't be added, subtracted or compared",
     "a number with no unit and a number in $/h can't be added, subtracted or compared",
+    "a number in $ can't be shown as a percent",
   ]
 }
 

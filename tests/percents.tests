@@ -57,3 +57,53 @@ test "a step counts a percent's places as they're shown" {
     "8.25%, rounded to 1 place (away from zero)",
   ]
 }
+
+fn third() -> Quantity { input("part", "$1.00").divided_by(input("whole", "$3.00")) }
+
+test "a quantity with no unit can be asked for as a percent" {
+  share = third().as_percent()
+  expect "{share}" == "≈ 33.33%" and share.value() == third().value()
+  expect "{share.rounded(1, :half_up)}" == "33.3%"
+  expect share.rounded(1, :half_up).value() == constant("0.333").value()
+  expect ["2", "0.5", "0.500", "0", "7%"].map(text => "{constant(text).as_percent()}")
+    == ["200%", "50%", "50.0%", "0%", "7%"]
+  expect constant(each("$5.00", "$0")).as_percent() fails :percent_of_unit("$")
+}
+
+test "an approximate percent has two places as it's shown" {
+  expect "{from_int(100).divided_by(from_int(3)).as_percent()}" == "≈ 3333.33%"
+}
+
+fn steps(quantity: Quantity) -> Text { quantity.explain().steps.map(step => "{step}").join("\n") }
+
+test "asking for a percent only changes how a step's result is shown" {
+  expect steps(third().as_percent().as_percent().named("share")) == """
+    share = part ÷ whole
+          = $1.00 ÷ $3.00
+          ≈ 33.33%
+    """
+  expect steps(input("half", "0.5").as_percent().named("x")) == "x = half\n  = 0.5\n  = 50%"
+  expect "{constant("0.5").as_percent().named("x").explain().inputs[0].number}" == "50%"
+}
+
+test "a percent that has no name is still shown as one where it's used" {
+  expect steps(third().as_percent().times(constant("$600")).named("cut")) == """
+    step 1 = part ÷ whole
+           = $1.00 ÷ $3.00
+           ≈ 33.333%
+    cut = step 1 × $600
+        ≈ 33.333% × $600
+        ≈ $200.00
+    """
+}
+
+test "a number that's rounded before it's a percent shows the places that it was rounded to" {
+  expect steps(input("a", "0.126").rounded(2, :up).as_percent().named("b")) == """
+    step 1 = a, rounded to 2 places (away from zero)
+           = 0.126, rounded to 2 places (away from zero)
+           = 0.13
+    b = step 1
+      = 0.13
+      = 13%
+    """
+}
