@@ -11,6 +11,11 @@ internal fn Measure.plain() -> Measure { Measure.of(Unit.empty()) }
 
 internal fn Measure.percent() -> Measure { Measure { unit: Unit.empty(), is_percent: true } }
 
+// Reads a unit by itself, or a percent sign.
+internal fn Measure.read(text: Str) -> Measure? {
+  if text == "%" { Measure.percent() } else { Measure.of(try Unit.read(text)) }
+}
+
 internal fn Measure.is_plain(self) -> Bool { @unit.is_empty() and not @is_percent }
 
 // Inside the package, figures and places are always those of the bare number, so 8.25% is 0.0825

@@ -1,7 +1,8 @@
 // A generic function is only proved for the types that it's called with, so this calls
-// `from_decimal` and `to_decimal` with each number of places that a Decimal can have.
+// `from_decimal`, `from_decimal_in` and `to_decimal` with each number of places that a Decimal can
+// have.
 
-import ./showwork { from_decimal }
+import ./showwork { from_decimal, from_decimal_in }
 
 type Places0 = Decimal(0)
 type Places1 = Decimal(1)
@@ -50,5 +51,13 @@ pub fn every_decimal_round_trips(units: Int) -> Bool {
 fn round_trips<D: Decimal>(number: D) -> Bool {
   claim result
 
-  from_decimal(number).to_decimal<D>() == number
+  from_decimal(number).to_decimal<D>() == number and keeps_its_value_as_money(number)
+}
+
+// That "$" is accepted as a unit is only tested.
+fn keeps_its_value_as_money<D: Decimal>(number: D) -> Bool {
+  claim result
+
+  money = from_decimal_in(number, "$") catch _ { return true }
+  money.to_decimal<D>() == number
 }

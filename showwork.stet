@@ -26,6 +26,7 @@ pub type Sign = explanation.Sign
 
 pub type Problem =
   | not_a_number(Text)
+  | not_a_unit(Text)
   | bad_name(Text)
   | duplicate_name(Text)
   | division_by_zero
@@ -36,6 +37,7 @@ pub Problem is Shown {
   fn text(self) -> Text {
     match self {
       :not_a_number(text) => "\"{text}\" isn't a number such as -18.40, $85.00/h, 12 m^2 or 8.25%"
+      :not_a_unit(text) => "\"{text}\" isn't a unit such as $/h, h·kW, m^2 or /day"
       :bad_name(_) => "a name can't be blank, or have a control character, = or ≈"
       :duplicate_name(text) => "two different quantities are both named {text}"
       :division_by_zero => "a quantity was divided by zero"
@@ -100,6 +102,30 @@ pub fn from_decimal<D: Decimal>(number: D) -> Quantity {
   claim result.is_units(number.units, D.places)
 
   from_figure(Figure { units: Integer.from_int(number.units), places: D.places }, Measure.plain())
+}
+
+// Returns a constant with a unit, which is written as `Quantity.unit` gives it. With "%", it's that
+// many percent.
+pub fn from_int_in(number: Int, unit: Str) -> Quantity fails Problem {
+  claim if succeeds {
+    result.is_units(number, if unit == "%" { 2 } else { 0 })
+  }
+
+  from_figure_in(Figure.from_int(number), unit)
+}
+
+// Returns a constant with a unit, as `from_int_in` does, and with all of its type's places.
+pub fn from_decimal_in<D: Decimal>(number: D, unit: Str) -> Quantity fails Problem {
+  claim if succeeds {
+    result.is_units(number.units, D.places + if unit == "%" { 2 } else { 0 })
+  }
+
+  from_figure_in(Figure { units: Integer.from_int(number.units), places: D.places }, unit)
+}
+
+fn from_figure_in(shown: Figure, unit: Str) -> Quantity fails Problem {
+  measure = Measure.read(unit) else fail Problem.not_a_unit(unit)
+  from_figure(measure.bare(shown), measure)
 }
 
 fn from_figure(number: Figure, take measure: Measure) -> Quantity {

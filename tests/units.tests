@@ -1,4 +1,6 @@
-import showwork { Input, Quantity, constant, from_int, input, product, sum }
+import showwork {
+  Input, Quantity, constant, from_decimal_in, from_int, from_int_in, input, product, sum,
+}
 
 type Usd = Decimal(2)
 
@@ -30,6 +32,22 @@ test "a quantity gives its unit, and its bare number" {
   expect rate.value() == constant("1085.5").value() and rate.to_decimal<Usd>() == 1085.5
   expect ["$1/h", "$1", "$1 h", "1/day", "1 kW·h", "1", "1%"].map(text => constant(text).unit())
     == ["$/h", "$", "$·h", "/day", "h·kW", "", ""]
+}
+
+test "a number that isn't text can be given a unit" {
+  expect ["min", "$", "h·$/day", "/day", "", "%"].map(unit => "{from_int_in(-1200, unit)}")
+    == ["-1200 min", "-$1,200", "-$1,200 h/day", "-1200/day", "-1200", "-1200%"]
+  expect from_decimal_in(Usd.units(825), "%").value() == constant("0.0825").value()
+
+  rate = from_decimal_in(Usd.units(8500), "$/h").named("rate")
+  expect rate.plus(input("rate", "$85.00/h")).explain().inputs
+    == [Input { name: "rate", number: "$85.00/h" }]
+}
+
+test "a malformed unit is refused" {
+  unit = each("m/", "5", " kg", "$%")
+  expect from_int_in(1, unit) fails :not_a_unit(_)
+  expect from_decimal_in(Usd.units(1), unit) fails :not_a_unit(_)
 }
 
 type Meeting = plus | minus | cap | minimum | sum
