@@ -5,13 +5,21 @@ import random
 import showwork { Quantity, constant, explain_all, input, sum }
 import unicode
 import ./history { Event, History }
+import ./measured { Measured, combine, read_measured }
 import ./reader { check_explanation, check_quantity, masked }
-import ./school { Number, calculate, greater, lesser, read_number, round }
 
 // These make for ties, thirds, trivial steps, near misses and numbers of very different sizes.
 const numbers: List<Text> = [
   "3", "1", "0", "7", "0.5", "-1.5", "19.90", "12", "0.3333", "0.0825", "250000", "-0.005",
   "0.000000007", "99.99995", "123456789012345678.9",
+]
+
+// Each list has few units, so that many of its sums are allowed.
+const measured_numbers: List<List<Text>> = [
+  ["8.25%", "0%", "100%", "-7%", "0.003%", "300.0%", "0", "1", "3", "0.50"],
+  ["$3", "$0", "$1", "-$1,250.00", "$0.07", "$999.9995", "0", "1", "3", "15%"],
+  ["$85.00/h", "1 h", "0 h", "3 h", "$7", "4/h", "0", "1.0", "0%"],
+  ["$1.08/€", "€7,000", "-£3 kW", "3 $·¥", "1 m^2", "6 h·kW/day/m", "0.0", "1"],
 ]
 
 // Each is a name as it's given and as it should be printed, with a number in place of the #.
@@ -46,16 +54,16 @@ type Action = input | constant | name | plus | minus | times | divide | cap | mi
 data Move { action: Action, a: u8, b: u8, rounding: Round }
 
 // `at` is the position of the model's event.
-data Pair { quantity: Quantity, model: Number, at: Size }
+data Pair { quantity: Quantity, model: Measured, at: Size }
 
-type Run { history: History = History {}, pairs: List<Pair> = [] }
+type Run { numbers: List<Text>, history: History = History {}, pairs: List<Pair> = [] }
 
 fn Run.pair(edit self, quantity: Quantity, event: Event) -> Pair {
   Pair { quantity, model: event.value, at: @history.add(event) }
 }
 
 fn Run.given(edit self, number: Str, name: Label?) -> Pair {
-  value = read_number(number) else panic("not a number: {number}")
+  value = read_measured(number) else panic("not a number: {number}")
   if name is some(as_named) {
     event = Event { action: :input(as_named.printed, number), operands: [], value }
     return @pair(input(as_named.given, number), event)
@@ -71,49 +79,82 @@ fn Run.named(edit self, pair: Pair, name: Label) -> Pair {
 fn Run.make(edit self, move: Move, name: Label) -> Pair? {
   a = @pairs[@pairs.size - 1 - Int(move.a) % @pairs.size]
   b = @pairs[@pairs.size - 1 - Int(move.b) % @pairs.size]
-  number = numbers[Int(move.b) % numbers.size]
-  (quantity, word, value) = match move.action {
+  number = @numbers[Int(move.b) % @numbers.size]
+  word = match move.action {
     :input => return @given(number, name)
     :constant => return @given(number, none)
     :name => return @named(a, name)
-    :plus => (a.quantity.plus(b.quantity), "+", calculate(a.model, "+", b.model))
-    :minus => (a.quantity.minus(b.quantity), "-", calculate(a.model, "-", b.model))
-    :times => (a.quantity.times(b.quantity), "×", calculate(a.model, "×", b.model))
-    :divide if b.model.top.is_zero() => {
+    :plus => "+"
+    :minus => "-"
+    :times => "×"
+    :divide if b.model.number.top.is_zero() => {
       expect a.quantity.divided_by(b.quantity) fails :division_by_zero
       return none
     }
-    :divide => (a.quantity.divided_by(b.quantity), "÷", calculate(a.model, "÷", b.model))
-    :cap => (a.quantity.at_most(b.quantity), "cap", lesser(a.model, b.model))
-    :minimum => (a.quantity.at_least(b.quantity), "minimum", greater(a.model, b.model))
+    :divide => "÷"
+    :cap => "cap"
+    :minimum => "minimum"
     :round => return @rounded(a, Int(move.b) % 5, move.rounding)
   }
 
+  value = combine(a.model, word, b.model) else {
+    expect call(a.quantity, word, b.quantity) fails :unlike_units(_, _)
+    return none
+  }
+
+  quantity = call(a.quantity, word, b.quantity)
   @pair(quantity, Event { action: :operation(word), operands: [a.at, b.at], value })
+}
+
+fn call(a: Quantity, word: Str, b: Quantity) -> Quantity {
+  match word {
+    "+" => a.plus(b)
+    "-" => a.minus(b)
+    "×" => a.times(b)
+    "÷" => a.divided_by(b)
+    "cap" => a.at_most(b)
+    "minimum" => a.at_least(b)
+    else => panic("unknown operation {word}")
+  }
+}
+
+fn Run.as_percent(edit self, pair: Pair) -> Pair? {
+  if not pair.model.powers.is_empty() {
+    expect pair.quantity.as_percent() fails :percent_of_unit(_)
+    return none
+  }
+
+  @pair(pair.quantity.as_percent(), @history.as_percent(pair.at))
 }
 
 fn Run.rounded(edit self, pair: Pair, places: Size, rounding: Round) -> Pair {
   @pair(pair.quantity.rounded(places, rounding), Event {
     action: :operation("round {places} {rounding}"),
     operands: [pair.at],
-    value: round(pair.model, places, rounding),
+    value: pair.model.rounded(places, rounding),
   })
 }
 
 // Repeated squaring would outgrow memory, so a longer result is checked but isn't used again.
 const max_bits = 400
+const max_power = 1 << 60  // The model's powers are Ints.
 
-// Explains every `spacing`th result, counting back from the last.
-fn check_moves(moves: [Move], spacing: Int) {
-  var run = Run {}
+// Explains every `spacing`th result, counting back from the last. `percents` says which moves'
+// results are asked for as percents.
+fn check_moves(moves: [Move], spacing: Int, given: [Text] = numbers, percents: [Bool] = []) {
+  var run = Run { numbers: given }
   run.pairs = [run.given("3", none), run.given("7", Label { given: "seven", printed: "seven" })]
   for at, move in moves {
-    pair = run.make(move, label(at, at + move.a)) else continue
+    var pair = run.make(move, label(at, at + move.a)) else continue
+    if percents.get(at) == true { pair = run.as_percent(pair) else pair }
     value = pair.quantity.value()
-    expect value.numerator == pair.model.top and value.denominator == pair.model.bottom
+    expect value.numerator == pair.model.number.top
+      and value.denominator == pair.model.number.bottom
     check_quantity("{pair.quantity}", pair.model)
     bits = value.numerator.magnitude.bit_length() + value.denominator.magnitude.bit_length()
-    if bits <= max_bits { run.pairs.push(pair) }
+    if bits <= max_bits and pair.model.powers.all((_, power) => power.abs() <= max_power) {
+      run.pairs.push(pair)
+    }
   }
 
   var answers = List<Pair>()
@@ -126,6 +167,13 @@ fn check_moves(moves: [Move], spacing: Int) {
 }
 
 test "any calculation checks by hand" (moves: List<Move>) { check_moves(moves, each(1, 1000)) }
+
+test "any calculation with units and percents checks by hand" (
+  moves: List<Move>,
+  percents: List<Bool>,
+) {
+  for given in measured_numbers { check_moves(moves, 1, given, percents) }
+}
 
 fn step(action: Action, a: u8, b: u8) -> Move { Move { action, a, b, rounding: :half_up } }
 
@@ -151,18 +199,43 @@ test "only what's trivial is folded, whatever the operands" {
   }
 }
 
+test "only what's trivial is folded, whatever the units" {
+  given: List<Text> = ["0", "1", "5", "$0", "$1", "$5", "0%", "100%", "5%", "1/h"]
+  (first, second) = (each(Action.constant, :input), each(Action.constant, :input))
+  action = each(Action.plus, :minus, :times, :divide, :cap, :minimum)
+  for a in 0..given.size {
+    for b in 0..given.size {
+      moves = [
+        step(first, 0, u8(a)),
+        step(second, 0, u8(b)),
+        step(action, 1, 0),
+        step(:round, 0, 1),
+      ]
+      check_moves(moves, 1000, given)
+    }
+  }
+}
+
 // Generated lists are mostly short, and seldom build on their latest results as these do.
 test "long calculations check by hand" {
   var rng = random.new(each(0..300))
+  check_moves(long_moves(edit rng), each(7, 1000))
+}
+
+test "long calculations with units and percents check by hand" {
+  var rng = random.new(each(0..100))
+  moves = long_moves(edit rng)
+  check_moves(moves, each(1, 1000), each(measured_numbers), moves.map(_ => rng.below(6) == 0))
+}
+
+fn long_moves(edit rng: random.Rng) -> List<Move> {
   actions = Action.all[..] + [:divide, :divide, :times, :plus, :minus]
-  moves = List.filled_by(60, _ => Move {
+  List.filled_by(60, _ => Move {
     action: actions[rng.below(actions.size)],
     a: u8(rng.below(2)),
     b: u8(rng.below(30)),
     rounding: Round.all[rng.below(Round.all.size)],
   })
-
-  check_moves(moves, each(7, 1000))
 }
 
 // The reader has to find that `share` is the total divided by one thing, which is 4.

@@ -1,14 +1,16 @@
 // A model of what an explanation has to mention. The reader checks that all that's printed is true,
 // and this checks that nothing is missing or repeated.
 
+import decimal
+import ./measured { Measured, places_shown, read_measured }
 import ./reader { Known }
-import ./school { Number, read_number }
+import ./school { read_number }
 
 // Names, numbers and operations are spelled as the reader has them.
-pub type Action = constant(Text) | input(Text, Text) | named(Text) | operation(Text)
+pub type Action = constant(Text) | input(Text, Text) | named(Text) | percent | operation(Text)
 
 // An operand is the position of an earlier event.
-pub data Event { action: Action, operands: List<Size>, value: Number }
+pub data Event { action: Action, operands: List<Size>, value: Measured }
 
 // `shown` has the position of the event that's shown for each one.
 pub data History { events: List<Event> = [], shown: List<Size> = [] }
@@ -28,6 +30,17 @@ pub fn History.naming(self, at: Size, name: Str) -> Event {
   Event { action: :named(name), operands: [at], value: event.value }
 }
 
+// Asking for a percent changes nothing if it's one already, and leaves a constant a constant.
+pub fn History.as_percent(self, at: Size) -> Event {
+  event = @events[at]
+  if event.value.is_percent { return event }
+  value = Measured { ..event.value, is_percent: true }
+  :constant(number) = event.action else return Event { action: :percent, operands: [at], value }
+  places = places_shown(number)
+  units = (number.replace(".", "") + "0".repeat(max(2 - places, 0))).to_int() else panic("{number}")
+  Event { action: :constant("{decimal.text(units, max(places - 2, 0))}%"), operands: [], value }
+}
+
 // Returns the event that's shown for this one, which is another if NOTES.md calls it trivial.
 fn History.shown_for(self, at: Size) -> Size {
   event = @events[at]
@@ -35,14 +48,22 @@ fn History.shown_for(self, at: Size) -> Size {
   operands = event.operands.map(operand => @shown[operand])
   if word.starts_with("round") and @events[operands[0]].value == event.value { return operands[0] }
   neutral = match word {
-    "+" | "-" => Action.constant("0")
-    "×" | "÷" => Action.constant("1")
+    "+" | "-" => "0"
+    "×" | "÷" => "1"
     else => return at
   }
 
-  if @events[operands[1]].action == neutral { return operands[0] }
-  if word is "+" | "×" and @events[operands[0]].action == neutral { return operands[1] }
-  at
+  // Of two neutral constants, such as 0 + 0.0, the second is kept.
+  var shown = at
+  for kept in 0..if word is "+" | "×" { 2 } else { 1 } {
+    other = @events[operands[1 - kept]]
+    is_neutral = other.action is :constant(_) and other.value.number == read_number(neutral)
+    if is_neutral and @events[operands[kept]].value.is_written_like(event.value) {
+      shown = operands[kept]
+    }
+  }
+
+  shown
 }
 
 // Adds an event to `needed`, after all that it depends on.
@@ -57,11 +78,11 @@ pub fn History.check_mentions(self, answers: [Size], known: Map<Text, Known>) {
   var needed = Set<Size>()
   for answer in answers { @visit(answer, edit needed) }
 
-  var inputs = List<Text>(), values = Map<Text, Number>(), mentions = List<Text>()
+  var inputs = List<Text>(), values = Map<Text, Measured>(), mentions = List<Text>()
   for at in needed {
     event = @events[at]
     match event.action {
-      :constant(_) => {}
+      :constant(_) | :percent => {}
       :input(name, number) => {
         inputs.push(name)
         values[name] = event.value
@@ -83,7 +104,7 @@ pub fn History.check_mentions(self, answers: [Size], known: Map<Text, Known>) {
 
   // The model has none of the names that the package makes up.
   found = known.values().flat_map(each => {
-    each.operations + each.terms.filter(term => values.has(term) or read_number(term) is not none)
+    each.operations + each.terms.filter(term => values.has(term) or read_measured(term) is not none)
   })
 
   expect found.sorted() == mentions.sorted()

@@ -1,11 +1,13 @@
 // A skeptical reader, who has only the printed text, and checks every line of it.
 
 import codec
+import showwork { input }
 import unicode
-import ./school { Number, calculate, greater, lesser, order, places_in, read_number, round }
+import ./measured { Measured, combine, decimal_in, places_shown, read_measured }
+import ./school { order }
 
 pub data Known {
-  exact: Number,      // This is what the reader has worked out for a name.
+  exact: Measured,    // This is what the reader has worked out for a name.
   shown: Text,        // This is the figure that the text gave for it.
   terms: List<Text>,  // These are the names and numbers in its formula.
   operations: List<Text>,
@@ -24,6 +26,7 @@ pub fn check_explanation(text: Str) -> Map<Text, Known> {
     for row in rows {
       [name, number] = row.split_text(" = ").list() else panic("not an input: {row}")
       expect not known.has(name)
+      check_given_back(number)
       known[name] = Known {
         exact: number_in(number),
         shown: number,
@@ -46,21 +49,31 @@ fn check_name(name: Str) {
 }
 
 // Checks a quantity that's printed by itself, given its true value.
-pub fn check_quantity(text: Str, exact: Number) {
+pub fn check_quantity(text: Str, exact: Measured) {
   figure = text.trim_prefix("≈ ")
   check_figure(figure, exact)
   expect text.starts_with("≈ ") == (number_in(figure) != exact)
 }
 
 // No digit is wrong, and an approximate number has at least 4 significant digits and 2 places.
-fn check_figure(figure: Str, exact: Number) {
-  expect number_in(figure) == round(exact, places_in(figure), :half_up)
-  expect number_in(figure) == exact or (digits_in(figure) >= 4 and places_in(figure) >= 2)
+fn check_figure(figure: Str, exact: Measured) {
+  expect number_in(figure) == exact.rounded(places_shown(figure), :half_up)
+  expect number_in(figure) == exact or (digits_in(figure) >= 4 and places_shown(figure) >= 2)
+  check_given_back(figure)
+}
+
+// As an input, a printed number has the value and the unit that it shows.
+fn check_given_back(figure: Str) {
+  given = input("x", figure)
+  shown = number_in(figure).number
+  expect given.value().numerator == shown.top and given.value().denominator == shown.bottom
+  expect "{given}" == figure
 }
 
 // Counts significant digits.
 fn digits_in(figure: Str) -> Size {
-  figure.bytes[figure.skip(0, ascii_set("-0."))..].count(c => c != '.')
+  digits = decimal_in(figure)
+  digits.bytes[digits.skip(0, ascii_set("-0."))..].count(c => c != '.')
 }
 
 // Replaces each quoted name with one word, so that nothing inside it is read as arithmetic. A name
@@ -89,7 +102,7 @@ test masked {
   `"\"" - "\\"` => "quoted_22 - quoted_5c"
 }
 
-fn number_in(text: Str) -> Number { read_number(text) else panic("not a number: {text}") }
+fn number_in(text: Str) -> Measured { read_measured(text) else panic("not a number: {text}") }
 
 fn check_step(rows: [Str], edit known: Map<Text, Known>) {
   notes = rows.filter(row => row.starts_with("  Th")).map(row => row.trim())
@@ -108,8 +121,9 @@ fn check_step(rows: [Str], edit known: Map<Text, Known>) {
 
   // Every name was explained before this step, and this one wasn't.
   var names = List<Text>(), figures = List<Text>()
-  exact = evaluate(formula, known, edit names)
-  by_hand = evaluate(numbers, Map(), edit figures)
+  shown = number_in(answer)
+  exact = evaluate(formula, known, edit names).shown_like(shown)
+  by_hand = evaluate(numbers, Map(), edit figures).shown_like(shown)
   expect not known.has(name) and names.size == figures.size
   expect names.size <= 12 and operations_in(numbers) == operations_in(formula)
 
@@ -121,23 +135,32 @@ fn check_step(rows: [Str], edit known: Map<Text, Known>) {
     if number_in(figures[at]) != value { are_all_exact = false }
     is_longer = notes.has("This step needs more digits of {used} than are shown above.")
     above = known.get(used)?.shown else used
-    expect if is_longer { places_in(figures[at]) > places_in(above) } else { figures[at] == above }
+    expect if is_longer {
+      places_shown(figures[at]) > places_shown(above)
+    } else {
+      figures[at] == above
+    }
+
     if is_longer { expect digits_in(figures[at]) > 15 }
   }
 
-  shown = number_in(answer)
   check_figure(answer, exact)
-  expect shown == round(by_hand, places_in(answer), :half_up)
+  expect shown == by_hand.rounded(places_shown(answer), :half_up)
   expect numbers_sign == if are_all_exact { "=" } else { "≈" }
   expect sign == if shown == by_hand and shown == exact { "=" } else { "≈" }
   if formula.cut_text(", ").1 is some(words) and words.starts_with("rounded") {
     expect sign == "="
-    expect are_all_exact or places_in(figures[0]) >= rounding_in(words).0 + 2
+    expect are_all_exact or places_shown(figures[0]) >= rounding_in(words).0 + 2
   }
 
   if formula.contains(", capped") { expect notes[0] == verdict("cap", 1, names, figures) }
   if formula.contains(", with a") { expect notes[0] == verdict("minimum", -1, names, figures) }
   known[name] = Known { exact, shown: answer, terms: names, operations: operations_in(formula) }
+}
+
+// Any result may have been asked for as a percent. The model knows whether it was.
+fn Measured.shown_like(self, other: Measured) -> Measured {
+  Measured { ..self, is_percent: other.is_percent }
 }
 
 // Each is a symbol, "cap", "minimum" or a rounding, such as "round 2 half_up".
@@ -153,7 +176,7 @@ fn operations_in(line: Str) -> List<Text> {
 }
 
 fn verdict(limit: Str, beyond: Int, names: [Text], figures: [Text]) -> Text {
-  side = order(number_in(figures[0]), number_in(figures[1]))
+  side = order(number_in(figures[0]).number, number_in(figures[1]).number)
   effect = if side == beyond {
     "applies"
   } else if side == 0 {
@@ -167,20 +190,24 @@ fn verdict(limit: Str, beyond: Int, names: [Text], figures: [Text]) -> Text {
 }
 
 // Works out a line, and adds the names and numbers that it uses to `terms`.
-fn evaluate(line: Str, known: Map<Text, Known>, edit terms: List<Text>) -> Number {
+fn evaluate(line: Str, known: Map<Text, Known>, edit terms: List<Text>) -> Measured {
   (first, rest) = line.cut_text(", ")
   amount = arithmetic(first, known, edit terms)
   words = rest else return amount
   if words.strip_prefix("capped at ") is some(cap) {
-    return lesser(amount, arithmetic(cap, known, edit terms))
+    return work_out(amount, "cap", arithmetic(cap, known, edit terms))
   }
 
   if words.strip_prefix("with a minimum of ") is some(minimum) {
-    return greater(amount, arithmetic(minimum, known, edit terms))
+    return work_out(amount, "minimum", arithmetic(minimum, known, edit terms))
   }
 
   (places, rounding) = rounding_in(words)
-  round(amount, places, rounding)
+  amount.rounded(places, rounding)
+}
+
+fn work_out(a: Measured, operation: Str, b: Measured) -> Measured {
+  combine(a, operation, b) else panic("{operation} mixes {a.powers} and {b.powers}")
 }
 
 fn rounding_in(words: Str) -> (Size, Round) {
@@ -201,7 +228,7 @@ fn rounding_in(words: Str) -> (Size, Round) {
 }
 
 // Splits at the last of the weakest operators that's outside parentheses.
-fn arithmetic(text: Str, known: Map<Text, Known>, edit terms: List<Text>) -> Number {
+fn arithmetic(text: Str, known: Map<Text, Known>, edit terms: List<Text>) -> Measured {
   words = text.split(' ').list()
   for symbols in [["+", "-"], ["×", "÷"]] {
     var depth = 0
@@ -209,12 +236,17 @@ fn arithmetic(text: Str, known: Map<Text, Known>, edit terms: List<Text>) -> Num
       depth += word.count(")") - word.count("(")
       if depth == 0 and symbols.has(word) {
         left = arithmetic(words[..at].join(" "), known, edit terms)
-        return calculate(left, word, arithmetic(words[at + 1..].join(" "), known, edit terms))
+        right = words[at + 1..].join(" ")
+        if word == "÷" and (right.contains("/") or right.contains("·")) {
+          expect right.starts_with("(")
+        }
+
+        return work_out(left, word, arithmetic(right, known, edit terms))
       }
     }
   }
 
   if text.starts_with("(") { return arithmetic(text[1..text.size - 1], known, edit terms) }
   terms.push(text)
-  known.get(text)?.exact else read_number(text) else panic("{text} hasn't been explained")
+  known.get(text)?.exact else read_measured(text) else panic("{text} hasn't been explained")
 }
