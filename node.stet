@@ -54,9 +54,14 @@ internal fn record(
   proved require kind.gives(operands, exact, min_places)
 
   var hash = Sha256.new()
-  hash.add("{kind}\n{min_places}\n")
-  if operands.is_empty() { hash.add("{exact}") }
-  if not measure.is_plain() { hash.add(" {measure.unit} {measure.is_percent}\n") }
+  if kind is :arithmetic(operator) { hash.add(operator.symbol) } else { hash.add("{kind}\n") }
+
+  // For any other node, these follow from its kind and its operands.
+  if operands.is_empty() {
+    hash.add("{exact} {min_places}")
+    if not measure.is_plain() { hash.add(" {measure.unit} {measure.is_percent}") }
+  }
+
   for operand in operands { hash.add(operand.digest) }
   Frozen.of(Node { kind, operands, exact, measure, min_places, digest: hash.digest() })
 }

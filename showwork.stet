@@ -214,23 +214,20 @@ spec fn Quantity.is_result_of(self, left: Quantity, operator: Operator, right: Q
 pub fn sum(terms: [Quantity]) -> Quantity fails Problem {
   claim if succeeds { result.ratio().equals(all_combined(0, :plus, terms)) }
 
-  check_alike(terms)
+  first = terms.first_where(term => not term.node.is_plain_zero())
   var total = from_int(0)
   for at, term in terms {
     // The lemma needs this of the terms so far, and gives it back for one more.
     invariant total.ratio().equals(all_combined(0, :plus, terms[..at]))
+
+    // The running total isn't enough to go by, since that of 3 and -3 would fit $5.
+    if first is some(earlier) { _ = earlier.common_measure(term) }
 
     proof one_more_combined(0, :plus, terms, at, total.ratio())
     total = total.plus(term)
   }
 
   total
-}
-
-// The running total isn't enough to go by, since that of 3 and -3 would fit $5.
-fn check_alike(terms: [Quantity]) fails Problem {
-  first = terms.first_where(term => not term.node.is_plain_zero()) else return
-  for term in terms { _ = first.common_measure(term) }
 }
 
 // Returns the product of the factors, which is 1 if there are none.

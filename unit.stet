@@ -33,9 +33,13 @@ fn Unit.of(parts: [Part]) -> Unit {
   Unit { parts: merged }
 }
 
-internal fn Unit.times(self, other: Unit) -> Unit { Unit.of(@parts + other.parts) }
+internal fn Unit.times(self, other: Unit) -> Unit {
+  if other.is_empty() { return copy self }
+  Unit.of(copy @parts + other.parts)
+}
 
 internal fn Unit.divided_by(self, other: Unit) -> Unit {
+  if other.is_empty() { return self }
   Unit.of(@parts + other.parts.map(part => part.inverse()))
 }
 

@@ -15,6 +15,12 @@ fn long_invoice() {
   check(sum(items), 18_182, "= 20000098000.00")
 }
 
+fn long_timesheet() {
+  rate = input("rate", "$85.00/h")
+  charges = List.filled_by(50_000, n => input("job {n}", "{n}.5 h").times(rate))
+  check(sum(charges).times(input("tax rate", "8.25%")), 10_000, "= $8,765,625,000.00")
+}
+
 fn deep_nesting() {
   var nested = input("x", "0")
   for _ in 0..200_000 { nested = from_int(1).minus(nested) }
@@ -48,6 +54,7 @@ fn daily_interest() {
 
 fn main() {
   long_invoice()
+  long_timesheet()
   deep_nesting()
   running_maximum()
   daily_interest()
