@@ -2,10 +2,10 @@
 
 import unicode
 import ./digits { choose_digits, is_working_of }
-import ./figure { Figure, is_rounded_text, written_ratio }
+import ./figure { Figure }
 import ./formula { Term }
 import ./limit { Limit }
-import ./measure { Measure }
+import ./measure { Measure, has_percent_sign, is_rounded_text, shown_ratio, shows }
 import ./outline { Draft }
 import ./working { Working }
 
@@ -58,7 +58,9 @@ spec fn Explanation.states(self, drafts: [Draft]) -> Bool {
 spec fn Input.states(self, draft: Draft) -> Bool {
   opaque
 
-  @name == draft.name.text() and written_ratio(@number).equals(draft.node.exact.ratio())
+  @name == draft.name.text()
+    and shown_ratio(@number).equals(draft.node.exact.ratio())
+    and has_percent_sign(@number) == draft.node.measure.is_percent
 }
 
 spec fn Step.states(self, draft: Draft) -> Bool {
@@ -67,7 +69,8 @@ spec fn Step.states(self, draft: Draft) -> Bool {
   last = @lines.last() else return false
   @name == draft.name.text()
     and is_rounded_text(last.text, draft.node.exact)
-    and (last.sign == :approximately or written_ratio(last.text).equals(draft.node.exact.ratio()))
+    and (last.sign == :approximately or shown_ratio(last.text).equals(draft.node.exact.ratio()))
+    and has_percent_sign(last.text) == draft.node.measure.is_percent
     and @says_which_side(draft)
 }
 
@@ -128,7 +131,8 @@ fn write_step(draft: Draft, working: Working, drafts: [Draft], results: [Figure]
 fn lines_of(working: Working, names: [Term], figures: [Term], measure: Measure) -> List<Line> {
   // The last line is the result, and has an equals sign just when that's exactly true.
   claim result.last() is some(last) and (last.sign == :equals) == working.is_answer_exact()
-  claim result.last() is some(last) and working.answer_figure.is_written_as(last.text)
+  claim result.last() is some(last) and shows(last.text, working.answer_figure)
+  claim result.last() is some(last) and has_percent_sign(last.text) == measure.is_percent
 
   // Above it, an equals sign only leads to the formula, or to numbers that are all exact.
   claim every line in result[..result.size - 1] {

@@ -41,19 +41,7 @@ internal spec fn written_ratio(text: [u8]) -> Ratio {
   }
 }
 
-// Whether the text is `value`, rounded to as many places as the text has.
-internal spec fn is_rounded_text(text: [u8], value: Fraction) -> Bool {
-  written = written_ratio(text)
-  is_plain_decimal(text)
-    and big.is_rounded_quotient(
-      written.top,
-      value.numerator.value() * written.bottom,
-      value.denominator.value(),
-      :half_up,
-    )
-}
-
-spec fn written_places(text: [u8]) -> Int {
+internal spec fn written_places(text: [u8]) -> Int {
   if text.find('.') is some(point) { text.size - point - 1 } else { 0 }
 }
 

@@ -8,11 +8,11 @@ part proofs/showwork
 import big { Integer }
 import ./digits { usual_figure }
 import ./explanation { write_out }
-import ./figure { Figure, is_plain_decimal, is_rounded_text, written_ratio }
+import ./figure { Figure, is_plain_decimal }
 import ./fraction { Operator, Ratio }
 import ./graph { flatten }
 import ./limit { Limit }
-import ./measure { Measure, read_number }
+import ./measure { Measure, is_rounded_text, read_number, shown_ratio }
 import ./name { Name }
 import ./node { Node, record }
 import ./outline { outline }
@@ -70,21 +70,24 @@ pub Quantity is Shown {
 spec fn Quantity.is_printed_as(self, text: [u8]) -> Bool {
   is_marked = text.starts_with("≈ ")
   number = if is_marked { text["≈ ".size..] } else { text }
-  is_rounded_text(number, @node.exact) and is_marked != written_ratio(number).equals(@ratio())
+  is_rounded_text(number, @node.exact) and is_marked != shown_ratio(number).equals(@ratio())
 }
 
 // Returns a given number, such as "-18.40", "$85.00/h" or "8.25%", with a name.
 pub fn input(name: Str, number: Str) -> Quantity fails Problem {
-  claim succeeds == (is_plain_decimal(number) and Name.read(name) is not none)
-  claim if succeeds { result.ratio().equals(written_ratio(number)) }
+  claim succeeds == (read_number(number) is not none and Name.read(name) is not none)
+  claim (succeeds and result.node.measure.is_plain())
+    == (is_plain_decimal(number) and Name.read(name) is not none)
+  claim if succeeds { result.ratio().equals(shown_ratio(number)) }
 
   constant(number).named(name)
 }
 
 // Returns a number with no name, which formulas show as itself. To make it an input, call `named`.
 pub fn constant(number: Str) -> Quantity fails Problem {
-  claim succeeds == is_plain_decimal(number)
-  claim if succeeds { result.ratio().equals(written_ratio(number)) }
+  claim succeeds == (read_number(number) is not none)
+  claim (succeeds and result.node.measure.is_plain()) == is_plain_decimal(number)
+  claim if succeeds { result.ratio().equals(shown_ratio(number)) }
 
   reading = read_number(number) else fail Problem.not_a_number(number)
   from_figure(reading.number, reading.measure)

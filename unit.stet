@@ -5,6 +5,10 @@ import unicode
 
 internal const money_signs: List<Text> = ["$", "€", "£", "¥"]
 
+internal spec fn is_money_sign(text: [u8]) -> Bool {
+  text == "$" or text == "€" or text == "£" or text == "¥"
+}
+
 // A part below the fraction line has a negative power. An Int wouldn't do for that, since squaring
 // 1 m a few dozen times would overflow it.
 data Part { name: Text, power: Integer }
@@ -54,12 +58,16 @@ internal fn Unit.is_compound(self) -> Bool {
 
 // Returns the money sign that goes before a number's digits, or "" if none does.
 internal fn Unit.prefix(self) -> Text {
+  claim result.is_empty() or (is_money_sign(result) and not @is_empty())
+
   signs = @parts.filter(part => part.is_above() and money_signs.has(part.name))
   if signs is [sign] and sign.power.to_int() == 1 { sign.name } else { "" }
 }
 
 // Returns what goes after a number's digits, such as " h·kW" or "/day".
 internal fn Unit.suffix(self) -> Text {
+  claim result.is_empty() or result[0] is ' ' | '/'
+
   prefix = @prefix()
   rest = written(@parts.filter(part => part.name != prefix))
   if rest.is_empty() or rest.starts_with("/") { rest } else { " {rest}" }
@@ -67,6 +75,8 @@ internal fn Unit.suffix(self) -> Text {
 
 // Reads the unit of a number from what's before and after its digits.
 internal fn Unit.read_around(prefix: Str, suffix: Str) -> Unit? {
+  claim if result is some(unit) and unit.is_empty() { prefix.is_empty() and suffix.is_empty() }
+
   rest = try Unit.read(suffix.trim_prefix(" "))
   if suffix.starts_with(" ") != rest.parts.any(part => part.is_above()) { return none }
   unit = try Unit.of_distinct((try Unit.read(prefix)).parts + rest.parts)
@@ -75,6 +85,8 @@ internal fn Unit.read_around(prefix: Str, suffix: Str) -> Unit? {
 
 // Reads a unit as it's printed by itself, with each side's parts in any order.
 internal fn Unit.read(text: Str) -> Unit? {
+  claim if result is some(unit) and unit.is_empty() { text.is_empty() }
+
   var parts = List<Part>()
   for at, piece in text.split('/').list() {
     if at > 0 {
