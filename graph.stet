@@ -10,11 +10,13 @@ internal type Id = Size
 
 internal data Entry { node: Frozen<Node>, operands: List<Id> }
 
-// Whether each of this entry's operands is one of the first `count` entries, and has the value that
-// the operation was given.
+// Whether each of this entry's operands is one of the first `count` entries, and has the value and
+// the unit that the operation was given.
 internal spec fn Entry.is_linked(self, entries: [Entry], count: Int) -> Bool {
   @operands.size == @node.operands.size and count <= entries.size and every at, id in @operands {
-    id < count and entries[id].node.exact == @node.operands[at].exact
+    id < count
+      and entries[id].node.exact == @node.operands[at].exact
+      and entries[id].node.measure == @node.operands[at].measure
   }
 }
 
@@ -68,12 +70,15 @@ internal fn flatten(answers: [Frozen<Node>]) -> List<Entry> fails DuplicateName 
   entries
 }
 
-// No proof can show that two histories never have the same digest, so the value is checked.
+// No proof can show that two histories never have the same digest, so the value and its unit are
+// checked.
 fn id_of(node: Node, ids: Map<Digest, Id>, entries: [Entry]) -> Id {
   claim result < entries.size and entries[result].node.exact == node.exact
+  claim entries[result].node.measure == node.measure
 
   id = ids[node.digest]
   if entries[id].node.exact != node.exact { panic("an entry has the value that it stands for") }
+  if entries[id].node.measure != node.measure { panic("an entry has the unit that it stands for") }
   id
 }
 
@@ -82,10 +87,11 @@ fn id_of(node: Node, ids: Map<Digest, Id>, entries: [Entry]) -> Id {
 fn Entry.unchanged_operand(self, entries: [Entry]) -> Id? {
   proved require @is_linked(entries, entries.size)
 
-  // Folding never changes a value, and all that it leaves out are constants.
+  // Folding never changes a value or a unit, and all that it leaves out are constants.
   claim if result is some(id) {
     id < entries.size
       and entries[id].node.exact.ratio().equals(@node.exact.ratio())
+      and entries[id].node.measure == @node.measure
       and every other in @operands { other == id or entries[other].node.kind is :constant }
   }
 

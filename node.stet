@@ -31,6 +31,9 @@ internal type Node {
   // The history is true: each value is what its operation gives.
   claim @kind.gives(@operands, @exact, @min_places)
 
+  // So is each unit and percent sign, and unlike things were never added, subtracted or compared.
+  claim @kind.gives_measure(@operands, @measure)
+
 spec fn Kind.gives(self, operands: [Frozen<Node>], value: Fraction, places: Size) -> Bool {
   match (self, operands) {
     (:constant | :input(_), []) => fits_in(value, places)
@@ -44,6 +47,37 @@ spec fn Kind.gives(self, operands: [Frozen<Node>], value: Fraction, places: Size
   }
 }
 
+internal spec fn Kind.gives_measure(self, operands: [Frozen<Node>], measure: Measure) -> Bool {
+  match (self, operands) {
+    (:constant | :input(_), []) => true
+    (:named(_) | :rounded(_, _), [a]) => measure == a.measure
+    (:as_percent, [a]) => measure.is_percent and measure.unit == a.measure.unit
+    (:arithmetic(:times), [a, b]) =>
+      not measure.is_percent and measure.unit.is_product_of(a.measure.unit, b.measure.unit)
+    (:arithmetic(:divided_by), [a, b]) =>
+      not measure.is_percent and a.measure.unit.is_product_of(measure.unit, b.measure.unit)
+    (:arithmetic(:plus | :minus) | :limited(_), [a, b]) => a.fits(b) and is_common(measure, a, b)
+    else => false
+  }
+}
+
+internal spec fn Node.fits_anything(self) -> Bool {
+  @exact.numerator.value() == 0 and @measure.unit.is_empty() and not @measure.is_percent
+}
+
+// Whether the two may be added, subtracted or compared.
+internal spec fn Node.fits(self, other: Node) -> Bool {
+  @measure.unit == other.measure.unit or @fits_anything() or other.fits_anything()
+}
+
+// Whether this is what a sum, a difference or a limit of the two should be written with.
+internal spec fn is_common(measure: Measure, a: Node, b: Node) -> Bool {
+  if a.fits_anything() { return measure == b.measure }
+  if b.fits_anything() { return measure == a.measure }
+  measure.unit == a.measure.unit
+    and measure.is_percent == (a.measure.is_percent and b.measure.is_percent)
+}
+
 internal fn record(
   take kind: Kind,
   take operands: List<Frozen<Node>>,
@@ -51,7 +85,7 @@ internal fn record(
   take measure: Measure,
   min_places: Size,
 ) -> Frozen<Node> {
-  proved require kind.gives(operands, exact, min_places)
+  proved require kind.gives(operands, exact, min_places), kind.gives_measure(operands, measure)
 
   var hash = Sha256.new()
   if kind is :arithmetic(operator) { hash.add(operator.symbol) } else { hash.add("{kind}\n") }
@@ -78,6 +112,9 @@ internal fn Node.is_plain_zero(self) -> Bool { @measure.is_plain() and @exact.nu
 // Returns what a sum, a difference or a limit of the two is written with, or none if they're
 // unlike.
 internal fn Node.common_measure(self, other: Node) -> Measure? {
+  claim (result is not none) == @fits(other)
+  claim if result is some(measure) { is_common(measure, self, other) }
+
   if @is_plain_zero() { return other.measure }
   if other.is_plain_zero() or @measure == other.measure { return @measure }
 

@@ -14,7 +14,7 @@ import ./graph { flatten }
 import ./limit { Limit }
 import ./measure { Measure, is_rounded_text, read_number, shown_ratio }
 import ./name { Name }
-import ./node { Node, record }
+import ./node { Kind, Node, is_common, record }
 import ./outline { outline }
 
 pub type Fraction = fraction.Fraction
@@ -95,14 +95,14 @@ pub fn constant(number: Str) -> Quantity fails Problem {
 
 // Returns a constant.
 pub fn from_int(number: Int) -> Quantity {
-  claim result.ratio().is_whole(number)
+  claim result.ratio().is_whole(number) and result.node.measure.is_plain()
 
   from_figure(Figure.from_int(number), Measure.plain())
 }
 
 // Returns a constant that's shown with all of its type's places.
 pub fn from_decimal<D: Decimal>(number: D) -> Quantity {
-  claim result.is_units(number.units, D.places)
+  claim result.is_units(number.units, D.places) and result.node.measure.is_plain()
 
   from_figure(Figure { units: Integer.from_int(number.units), places: D.places }, Measure.plain())
 }
@@ -114,6 +114,12 @@ pub fn from_int_in(number: Int, unit: Str) -> Quantity fails Problem {
     result.is_units(number, if unit == "%" { 2 } else { 0 })
   }
 
+  claim if succeeds {
+    Measure.read(unit) == result.node.measure
+  } else {
+    Measure.read(unit) is none
+  }
+
   from_figure_in(Figure.from_int(number), unit)
 }
 
@@ -121,6 +127,12 @@ pub fn from_int_in(number: Int, unit: Str) -> Quantity fails Problem {
 pub fn from_decimal_in<D: Decimal>(number: D, unit: Str) -> Quantity fails Problem {
   claim if succeeds {
     result.is_units(number.units, D.places + if unit == "%" { 2 } else { 0 })
+  }
+
+  claim if succeeds {
+    Measure.read(unit) == result.node.measure
+  } else {
+    Measure.read(unit) is none
   }
 
   from_figure_in(Figure { units: Integer.from_int(number.units), places: D.places }, unit)
@@ -141,6 +153,8 @@ pub fn Quantity.named(self, text: Str) -> Quantity fails Problem {
   claim if succeeds {
     result.value() == @value() and result.node.name() == Name.read(text)
   }
+
+  claim if succeeds { result.node.measure == @node.measure }
 
   label = Name.read(text) else fail Problem.bad_name(text)
   if @node.kind is :constant {
@@ -170,18 +184,23 @@ pub fn Quantity.as_percent(self) -> Quantity fails Problem {
 // and `at_least`.
 pub fn Quantity.plus(self, other: Quantity) -> Quantity fails Problem {
   claim if succeeds { result.is_result_of(self, :plus, other) }
+  claim succeeds == @node.fits(other.node)
+  claim if succeeds { is_common(result.node.measure, @node, other.node) }
 
   @apply(:plus, other, @common_measure(other)) else never
 }
 
 pub fn Quantity.minus(self, other: Quantity) -> Quantity fails Problem {
   claim if succeeds { result.is_result_of(self, :minus, other) }
+  claim succeeds == @node.fits(other.node)
+  claim if succeeds { is_common(result.node.measure, @node, other.node) }
 
   @apply(:minus, other, @common_measure(other)) else never
 }
 
 pub fn Quantity.times(self, other: Quantity) -> Quantity {
   claim result.is_result_of(self, :times, other)
+  claim result.has_unit_of_product(self, other) and not result.is_percent()
 
   unit = @node.measure.unit.times(other.node.measure.unit)
   @apply(:times, other, Measure.of(unit)) else never
@@ -190,6 +209,9 @@ pub fn Quantity.times(self, other: Quantity) -> Quantity {
 pub fn Quantity.divided_by(self, other: Quantity) -> Quantity fails Problem {
   claim fails == (other.value().numerator.value() == 0)
   claim if succeeds { result.is_result_of(self, :divided_by, other) }
+  claim if succeeds {
+    @has_unit_of_product(result, other) and not result.is_percent()
+  }
 
   unit = @node.measure.unit.divided_by(other.node.measure.unit)
   @apply(:divided_by, other, Measure.of(unit)) else fail Problem.division_by_zero
@@ -200,6 +222,8 @@ fn Quantity.common_measure(self, other: Quantity) -> Measure fails Problem {
 }
 
 fn Quantity.apply(self, operator: Operator, other: Quantity, take measure: Measure) -> Quantity? {
+  proved require Kind.arithmetic(operator).gives_measure([@node, other.node], measure)
+
   value = try @node.exact.apply(operator, other.node.exact)
 
   // A product keeps the two places of money, but doesn't take on all of a rate's.
@@ -212,16 +236,32 @@ spec fn Quantity.is_result_of(self, left: Quantity, operator: Operator, right: Q
   @ratio().equals(left.ratio().combined(operator, right.ratio()))
 }
 
+spec fn Quantity.power_of(self, part: Text) -> Int { @node.measure.unit.power_of(part) }
+
+spec fn Quantity.has_unit_of_product(self, a: Quantity, b: Quantity) -> Bool {
+  @node.measure.unit.is_product_of(a.node.measure.unit, b.node.measure.unit)
+}
+
+// Whether this has the unit of each term that isn't a plain zero, or is a plain zero as they all
+// are.
+spec fn Quantity.has_unit_of_sum(self, terms: [Quantity]) -> Bool {
+  if terms.all(term => term.node.fits_anything()) { return @node.fits_anything() }
+  terms.all(term => term.node.fits_anything() or term.node.measure.unit == @node.measure.unit)
+}
+
 // Returns the total of the terms, which is a plain zero if there are none. This fails if any two of
 // them are unlike.
 pub fn sum(terms: [Quantity]) -> Quantity fails Problem {
   claim if succeeds { result.ratio().equals(all_combined(0, :plus, terms)) }
+  claim succeeds == terms.all(a => terms.all(b => a.node.fits(b.node)))
+  claim if succeeds { result.has_unit_of_sum(terms) }
 
   first = terms.first_where(term => not term.node.is_plain_zero())
   var total = from_int(0)
   for at, term in terms {
     // The lemma needs this of the terms so far, and gives it back for one more.
     invariant total.ratio().equals(all_combined(0, :plus, terms[..at]))
+    invariant total.has_unit_of_sum(terms[..at])
 
     // The running total isn't enough to go by, since that of 3 and -3 would fit $5.
     if first is some(earlier) { _ = earlier.common_measure(term) }
@@ -236,11 +276,17 @@ pub fn sum(terms: [Quantity]) -> Quantity fails Problem {
 // Returns the product of the factors, which is 1 if there are none.
 pub fn product(factors: [Quantity]) -> Quantity {
   claim result.ratio().equals(all_combined(1, :times, factors))
+  claim every part: Text {
+    result.power_of(part) == factors.sum(factor => factor.power_of(part))
+  }
 
   var total = from_int(1)
   for at, factor in factors {
     // This is proved in the same way as `sum`.
     invariant total.ratio().equals(all_combined(1, :times, factors[..at]))
+    invariant every part: Text {
+      total.power_of(part) == factors[..at].sum(each => each.power_of(part))
+    }
 
     proof one_more_combined(1, :times, factors, at, total.ratio())
 
@@ -264,6 +310,9 @@ pub fn Quantity.at_most(self, cap: Quantity) -> Quantity fails Problem {
     not cap.value().is_below(result.value()) and not @value().is_below(result.value())
   }
 
+  claim succeeds == @node.fits(cap.node)
+  claim if succeeds { is_common(result.node.measure, @node, cap.node) }
+
   claim if succeeds { result.value() == @value() or result.value() == cap.value() }
 
   @limited(:cap, cap)
@@ -274,6 +323,9 @@ pub fn Quantity.at_least(self, minimum: Quantity) -> Quantity fails Problem {
   claim if succeeds {
     not result.value().is_below(minimum.value()) and not result.value().is_below(@value())
   }
+
+  claim succeeds == @node.fits(minimum.node)
+  claim if succeeds { is_common(result.node.measure, @node, minimum.node) }
 
   claim if succeeds {
     result.value() == @value() or result.value() == minimum.value()
@@ -294,6 +346,7 @@ fn Quantity.limited(self, rule: Limit, bound: Quantity) -> Quantity fails Proble
 pub fn Quantity.rounded(self, places: Size, rounding: Round) -> Quantity {
   spec counted = if @is_percent() { places + 2 } else { places }
   claim figure.rounds_to(@value().ratio(), counted, rounding, result.value().ratio())
+  claim result.node.measure == @node.measure
 
   bare_places = places + @node.measure.hidden_places()
   value = figure.round(@node.exact, bare_places, rounding)

@@ -21,10 +21,28 @@ internal fn Unit.empty() -> Unit { Unit { parts: [] } }
 
 internal fn Unit.is_empty(self) -> Bool { @parts.is_empty() }
 
+// This is negative for a part below the line, and 0 for one that the unit doesn't have.
+internal spec fn Unit.power_of(self, name: Text) -> Int {
+  opaque
+
+  total_power(@parts, name)
+}
+
+spec fn total_power(parts: [Part], name: Text) -> Int {
+  parts.sum(part => if part.name == name { part.power.value() } else { 0 })
+}
+
 // Multiplies the parts together.
 fn Unit.of(parts: [Part]) -> Unit {
+  claim every name: Text { result.power_of(name) == total_power(parts, name) }
+
+  in_order = parts.sorted_by(each => each.name[..])
   var merged = List<Part>()
-  for part in parts.sorted_by(each => each.name[..]) {
+  for at, part in in_order {
+    invariant every name: Text {
+      total_power(merged, name) == total_power(in_order[..at], name)
+    }
+
     var power = part.power
     if merged.last() is some(last) and last.name == part.name {
       power = power.add(last.power)
@@ -37,12 +55,20 @@ fn Unit.of(parts: [Part]) -> Unit {
   Unit { parts: merged }
 }
 
+internal spec fn Unit.is_product_of(self, a: Unit, b: Unit) -> Bool {
+  every name: Text { @power_of(name) == a.power_of(name) + b.power_of(name) }
+}
+
 internal fn Unit.times(self, other: Unit) -> Unit {
+  claim result.is_product_of(self, other)
+
   if other.is_empty() { return copy self }
   Unit.of(copy @parts + other.parts)
 }
 
 internal fn Unit.divided_by(self, other: Unit) -> Unit {
+  claim @is_product_of(result, other)
+
   if other.is_empty() { return self }
   Unit.of(@parts + other.parts.map(part => part.inverse()))
 }
