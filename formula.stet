@@ -4,6 +4,7 @@ import ./figure { Figure, ratios_of }
 import ./fraction { Fraction, Operator, Ratio }
 import ./limit { Limit }
 import ./measure { Measure }
+import ./unit { Unit }
 
 // An operand is a position in a list, so that one formula serves for both names and numbers.
 internal type Expression = operand(Size) | operation(Operator, Expression, Expression)
@@ -149,5 +150,58 @@ internal proof fn later_operands_are_unused(expression: Expression, fewer: [Rati
   if expression is :operation(_, left, right) {
     later_operands_are_unused(left, fewer, more)
     later_operands_are_unused(right, fewer, more)
+  }
+}
+
+// Whether working the formula out on these units gives `outcome`.
+internal spec fn Formula.has_unit(self, units: [Unit], outcome: Unit) -> Bool {
+  opaque
+
+  every part: Text { @power_of(part, units) == outcome.power_of(part) }
+}
+
+// The power of one part, such as "h", that a reader gets by working the formula out on these units.
+spec fn Formula.power_of(self, part: Text, units: [Unit]) -> Int? {
+  match self {
+    :arithmetic(expression) => expression.power_of(part, units)
+    :limited(_) =>
+      combined_power((try units.get(0)).power_of(part), :plus, (try units.get(1)).power_of(part))
+    :rounded(_, _) => (try units.get(0)).power_of(part)
+  }
+}
+
+internal spec fn Expression.power_of(self, part: Text, units: [Unit]) -> Int? {
+  match self {
+    :operand(at) => (try units.get(at)).power_of(part)
+    :operation(operator, left, right) =>
+      combined_power(try left.power_of(part, units), operator, try right.power_of(part, units))
+  }
+}
+
+// The sides of a sum can only differ if one of them has no unit.
+spec fn combined_power(left: Int, operator: Operator, right: Int) -> Int {
+  match operator {
+    :plus | :minus => if left == 0 { right } else { left }
+    :times => left + right
+    :divided_by => left - right
+  }
+}
+
+internal spec fn Expression.has_unit(self, units: [Unit], outcome: Unit) -> Bool {
+  opaque
+
+  every part: Text { @power_of(part, units) == outcome.power_of(part) }
+}
+
+internal proof fn later_units_are_unused(expression: Expression, fewer: [Unit], more: [Unit]) {
+  require fewer.is_prefix_of(more)
+  claim every part: Text {
+    expression.power_of(part, fewer) is none
+      or expression.power_of(part, more) == expression.power_of(part, fewer)
+  }
+
+  if expression is :operation(_, left, right) {
+    later_units_are_unused(left, fewer, more)
+    later_units_are_unused(right, fewer, more)
   }
 }

@@ -1,11 +1,14 @@
 // Decides which operations get a step of their own, and what those steps are called. The others are
 // folded into the formula that uses them.
 
+part proofs/outline
+
 import ./formula { Expression, Formula }
 import ./fraction { Operator, Ratio }
 import ./graph { Entry, Id, are_linked }
 import ./name { Name }
 import ./node { Kind, Node }
+import ./unit { Unit }
 
 // A formula with more numbers than this is hard to check by hand, so it's split.
 const max_numbers = 12
@@ -26,6 +29,11 @@ internal type Draft {
     none => @node.kind is :input(_)
   }
   claim if @node.name() is some(given) { @name == given }
+
+  // Worked out on its operands' units, it gives that quantity's unit.
+  claim if @formula is some(formula) {
+    formula.has_unit(@operands.map(operand => operand.node.measure.unit), @node.measure.unit)
+  }
 
 internal spec fn Draft.true_operands(self) -> [Ratio] {
   @operands.map(operand => operand.node.exact.ratio())
@@ -62,6 +70,7 @@ internal fn outline(entries: [Entry]) -> List<Draft> {
     })
 
     prove operands.map(operand => operand.node.exact.ratio()) == values_of(used, entries)
+    prove operands.map(operand => operand.node.measure.unit) == units_of(used, entries)
     name = entry.node.name() else namer.make_up(id)
     positions[id] = drafts.size
     drafts.push(Draft { name, node: entry.node, formula, operands })
@@ -150,6 +159,10 @@ fn formula_of(entry: Entry, entries: [Entry], has_step: [Bool], edit used: List<
     none => entry.node.kind is :input(_)
   }
 
+  claim if result is some(formula) {
+    formula.has_unit(units_of(used, entries), entry.node.measure.unit)
+  }
+
   match entry.node.kind {
     :input(_) => none
     :constant | :named(_) | :as_percent => {
@@ -183,11 +196,14 @@ fn operation(
   proved require entry.node.kind == :arithmetic(operator)
   claim (old used).is_prefix_of(used)
   claim entry.node.exact.ratio().equals(result.ratio(values_of(used, entries)))
+  claim result.has_unit(units_of(used, entries), entry.node.measure.unit)
 
   left = side(entry.operands[0], entries, has_step, edit used)
   spec so_far = values_of(used, entries)
+  spec units_so_far = units_of(used, entries)
   right = side(entry.operands[1], entries, has_step, edit used)
   proof {
+    unit_from_sides(entry.node, operator, left, right, units_so_far, units_of(used, entries))
     values = values_of(used, entries)
     formula.later_operands_are_unused(left, so_far, values)
     fraction.equal_operands(
@@ -207,6 +223,7 @@ fn side(id: Id, entries: [Entry], has_step: [Bool], edit used: List<Id>) -> Expr
   proved require are_linked(entries), id < entries.size
   claim (old used).is_prefix_of(used)
   claim entries[id].node.exact.ratio().equals(result.ratio(values_of(used, entries)))
+  claim result.has_unit(units_of(used, entries), entries[id].node.measure.unit)
 
   if entries[id].node.kind is :arithmetic(operator) and not has_step[id] {
     return operation(operator, entries[id], entries, has_step, edit used)
@@ -218,6 +235,10 @@ fn side(id: Id, entries: [Entry], has_step: [Bool], edit used: List<Id>) -> Expr
 
 spec fn values_of(ids: [Id], entries: [Entry]) -> [Ratio] {
   ids.map(id => entries.get(id)?.node.exact.ratio() else Ratio { top: 0, bottom: 0 })
+}
+
+spec fn units_of(ids: [Id], entries: [Entry]) -> [Unit] {
+  ids.map(id => entries.get(id)?.node.measure.unit else Unit.empty())
 }
 
 // Names the steps that the program didn't. `taken` has the appearance of each name in use.

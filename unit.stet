@@ -25,6 +25,8 @@ internal fn Unit.is_empty(self) -> Bool { @parts.is_empty() }
 internal spec fn Unit.power_of(self, name: Text) -> Int {
   opaque
 
+  claim if @is_empty() { result == 0 }
+
   total_power(@parts, name)
 }
 
