@@ -117,8 +117,6 @@ fn in_thousands(digits: Str) -> Text {
 
   var text = ""
   for at, digit in digits.bytes {
-    invariant is_head(text, digits.bytes[..at])
-
     if at > 0 and (digits.size - at) % 3 == 0 { text.push(',') }
     text.push(digit)
   }
@@ -155,10 +153,7 @@ internal fn read_number(text: Str) -> Reading? {
 
   end = text.find_in(after_digits) else text.size
   (head, suffix) = (text[..end], text[end..])
-  proof {
-    seen_in_parts(head, suffix)
-    if is_plain_decimal(head) { plain_head(head) }
-  }
+  proof { seen_in_parts(head, suffix) }
 
   if suffix.starts_with("%") {
     if suffix != "%" { return none }
@@ -183,7 +178,6 @@ fn read_money(text: Str, money_sign: Str) -> Figure? {
   // A comma anywhere else, as in $1,25 or $0,125, may have been meant as a decimal point.
   if whole != digits and (whole != in_thousands(digits) or whole.starts_with("0")) { return none }
   proof {
-    commas_are_ignored(whole)
     if is_plain_decimal(sign.bytes + digits.bytes + rest.bytes) {
       money_head(sign, money_sign, whole, digits, rest)
     }

@@ -17,10 +17,7 @@ proof fn read_in_parts(text: [u8], sign: [u8], whole: [u8], point: [u8], fractio
   prove text.count_of('.') == point.size + fraction.count_of('.')
   prove text.filter(c => c.is_digit()) == digits.filter(c => c.is_digit())
 
-  if is_plain_decimal(text) {
-    prove not fraction.has('.')
-    filter_all(digits, c => c.is_digit())
-  }
+  if is_plain_decimal(text) { filter_all(digits, c => c.is_digit()) }
 }
 
 proof fn leading_zeros_add_nothing(count: Int, digits: [u8]) {

@@ -8,8 +8,6 @@ spec fn is_head(head: [u8], decimal: [u8]) -> Bool {
 proof fn plain_head(decimal: [u8]) {
   require is_plain_decimal(decimal)
   claim is_head(decimal, decimal)
-
-  filter_all(decimal, c => c is '0'..='9' | '.' | '+' | '-')
 }
 
 // A money sign and commas leave the same decimal.
@@ -18,18 +16,7 @@ proof fn money_head(sign: [u8], money_sign: [u8], grouped: [u8], whole: [u8], re
   require undecorated(grouped) == undecorated(whole)
   claim undecorated(sign + money_sign + grouped + rest) == sign + whole + rest
 
-  plain_head(sign + whole + rest)
   filter_none(money_sign, c => c is '0'..='9' | '.' | '+' | '-')
-}
-
-proof fn commas_are_ignored(text: [u8]) {
-  claim undecorated(text.replace(",", "")) == undecorated(text)
-  decreases text.size
-
-  if text.find_bytes(",") is some(at) {
-    commas_are_ignored(text[at + 1..])
-    prove text == text[..at] + ",".bytes + text[at + 1..]
-  }
 }
 
 // What follows the digits can't be taken for more of them.
@@ -38,6 +25,4 @@ proof fn seen_in_parts(head: [u8], suffix: [u8]) {
   require suffix.is_empty() or ends_digits(suffix[0])
   claim decimal_in(head + suffix) == undecorated(head)
   claim has_percent_sign(head + suffix) == (suffix.first() == '%')
-
-  prove end_of_digits(head + suffix) == head.size
 }
