@@ -1,6 +1,6 @@
 # showwork
 
-A Stet package that records exact arithmetic over named quantities, and writes it out as steps that a customer or a reviewer can check by hand. You get both the answer and how it was reached.
+A Stet package that records exact arithmetic over named quantities, and writes it out as steps that a customer or a reviewer can check by hand. Each number carries its unit from input to answer. You get both the answer and how it was reached.
 
 Add it with `stet add PATH/TO/THIS/FOLDER local/showwork`, and compute through it:
 
@@ -8,33 +8,33 @@ Add it with `stet add PATH/TO/THIS/FOLDER local/showwork`, and compute through i
 import local/showwork { constant, input }
 
 fn main() {
-  hours = input("minutes", "100").divided_by(constant("60")).named("hours")
-  labor = hours.times(input("rate", "85.00")).rounded(2, :half_up).named("labor")
-  due = labor.at_most(input("quote", "140.00")).named("due")
-  Console.print("{due.explain()}\n\nPlease pay ${due}.")
+  hours = input("time", "100 min").divided_by(constant("60 min/h")).named("hours")
+  labor = hours.times(input("rate", "$85.00/h")).rounded(2, :half_up).named("labor")
+  due = labor.at_most(input("quote", "$140.00")).named("due")
+  Console.print("{due.explain()}\n\nPlease pay {due}.")
 }
 ```
 
 ```text
-minutes = 100
-rate = 85.00
-quote = 140.00
+time = 100 min
+rate = $85.00/h
+quote = $140.00
 
-hours = minutes ÷ 60
-      = 100 ÷ 60
-      ≈ 1.666667
+hours = time ÷ (60 min/h)
+      = 100 min ÷ (60 min/h)
+      ≈ 1.666667 h
 
 labor before rounding = hours × rate
-                      ≈ 1.666667 × 85.00
-                      ≈ 141.6667
+                      ≈ 1.666667 h × $85.00/h
+                      ≈ $141.6667
 
 labor = labor before rounding, rounded to 2 places (halves away from zero)
-      ≈ 141.6667, rounded to 2 places (halves away from zero)
-      = 141.67
+      ≈ $141.6667, rounded to 2 places (halves away from zero)
+      = $141.67
 
 due = labor, capped at quote
-    = 141.67, capped at 140.00
-    = 140.00
+    = $141.67, capped at $140.00
+    = $140.00
   The cap applies, because labor is more than quote.
 
 Please pay $140.00.
@@ -48,18 +48,45 @@ A `Quantity` never changes, and carries its own history, so pass it around like 
 
 | To | Call |
 |-|-|
-| Give a named input | `input("rate", "85.00")`, or `.named("rate")` on a constant |
-| Write a number that needs no name | `constant("1.5")`, `from_int(12)`, `from_decimal(price)` |
+| Give a named input | `input("rate", "$85.00/h")`, or `.named("rate")` on a constant |
+| Write a number that needs no name | `constant("60 min/h")`, `from_int(12)`, `from_decimal(factor)` |
+| Give a unit to an Int or a Decimal | `from_int_in(12, "h")`, `from_decimal_in(price, "$/h")`, or `from_int_in(15, "%")` for 15% |
 | Calculate | `a.plus(b)`, `a.minus(b)`, `a.times(b)`, `a.divided_by(b)`, `sum(list)`, `product(list)` |
 | Apply a cap or a minimum | `a.at_most(cap)`, `a.at_least(minimum)` |
 | Round | `a.rounded(2, :half_up)`, with any of the standard `Round` modes |
+| Show a number as a percent | `a.as_percent()`, which makes 0.5 into 50% |
 | Name a result | `a.named("subtotal")` |
-| Get the answer | `"{a}"` to display it, `a.value()` for the exact `Fraction`, and `a.to_decimal<Usd>()`, which is none unless the type holds it exactly |
+| Get the answer | `"{a}"` to display it, `a.value()` for the exact `Fraction`, and `a.to_decimal<Usd>()`, which is none unless the type holds it exactly. Those two are the bare number, which is 0.0825 for 8.25% |
+| Get its unit | `a.unit()`, such as `"$/h"`, or `""` if it has none, and `a.is_percent()` |
 | Get the explanation | `a.explain()`, or `explain_all([a, b])` for several answers that share steps |
 
-An `Explanation` prints as above. To lay it out yourself, read its `inputs` and `steps`.
+An `Explanation` prints as above. To lay it out yourself, read its `inputs` and `steps`, whose numbers already have their units.
 
-A call fails with a `Problem` if a number isn't a plain decimal, a name is blank or has a control character, `=` or `≈`, a divisor is zero, or an explanation would need one name for two different quantities. So in a loop, number the names, as in `"balance {month}"`.
+## Units and percents
+
+Write a number as `-18.40`, `$85.00`, `-$5`, `100 min`, `$85.00/h`, `12 m^2`, `3 h·kW`, `4/day`, `$1.08/€` or `8.25%`. A unit's parts are words, in which case matters, and the money signs `$`, `€`, `£` and `¥`. Only a number with a money sign before its digits may have commas. Any number that's printed can be given back as an input, without its `≈`.
+
+- Products and quotients multiply and cancel units, and naming and rounding keep them.
+- No two parts are related, not even `hour` and `hours`. Convert by a factor that the reader sees, such as `60 min/h`.
+- A sum, difference, cap or minimum needs the same unit on both sides, or none on either. The exception is a plain zero, such as `0` or an empty sum, which fits anything. `0%` and `0 h` aren't plain.
+- A percent has no unit. A sum, difference, cap or minimum of two percents is a percent, and so is one that's named or rounded. Other operations give what the bare number would, so `1` plus `8.25%` is `1.0825`.
+- A percent's places are counted as it's shown, so `8.25%` rounded to 1 place is `8.3%`.
+
+## What a caller must handle
+
+These calls fail with a `Problem`, and give no answer. **`plus`, `minus`, `sum`, `at_most` and `at_least` couldn't fail before there were units,** so a caller that lists its failures must now catch theirs or pass them on.
+
+| Problem | From | When |
+|-|-|-|
+| `unlike_units(left, right)` | `plus`, `minus`, `sum`, `at_most`, `at_least` | The two sides, or any two terms, have different units. A side with none is `""` |
+| `percent_of_unit(unit)` | `as_percent` | The quantity has a unit |
+| `not_a_number(text)` | `input`, `constant` | The number or its unit is malformed |
+| `not_a_unit(text)` | `from_int_in`, `from_decimal_in` | The unit is malformed |
+| `bad_name(text)` | `input`, `named` | The name is blank, or has a control character, `=` or `≈` |
+| `division_by_zero` | `divided_by` | The divisor is zero |
+| `duplicate_name(name)` | `explain`, `explain_all` | Two different quantities have one name. So in a loop, number the names, as in `"balance {month}"` |
+
+A quantity prints its own money sign, so don't put another before it. `value` and `to_decimal` leave the unit behind, so check `unit()` before you charge an amount whose inputs came from outside.
 
 ## Reading an explanation
 
@@ -73,29 +100,33 @@ Numbers have no size limit. A hundred thousand steps take a second or two to exp
 ## What's proved, and what isn't
 
 **Proved of the answer,** for calls that return:
-- `constant` and `input` give the number that was written, and accept a number just when it's a plain decimal. `from_int` and `from_decimal` are exact, for a Decimal with any number of places.
-- `plus`, `minus`, `times`, `divided_by`, `sum` and `product` give the exact result, and `divided_by` fails only for a zero divisor. `rounded` rounds as its mode says. Naming a quantity doesn't change its value.
+- `constant` and `input` give the value that was written, and give a number with no unit or percent sign just when it's a plain decimal. `from_int`, `from_decimal` and their `_in` forms are exact, for a Decimal with any number of places.
+- `plus`, `minus`, `times`, `divided_by`, `sum` and `product` give the exact result, and `divided_by` fails only for a zero divisor. `rounded` rounds as its mode says, counting a percent's places as it's shown. Naming a quantity, or asking for it as a percent, doesn't change its value.
 - `at_most` gives the lesser of its two sides, and `at_least` the greater.
+- `plus`, `minus`, `sum`, `at_most` and `at_least` fail just when two of their quantities have different units and neither is a plain zero. Otherwise the result has their unit. All but `sum` are also proved to follow the rule for percent signs.
+- `times` and `product` add the powers of each part of a unit, and `divided_by` subtracts them. Naming and rounding keep a unit or a percent sign, and `as_percent` fails just when there's a unit.
 - `to_decimal` gives the exact answer if the type can hold it, and none otherwise.
 - A quantity that's printed by itself is its true value, rounded to the places shown. It has `≈` just when that isn't exact.
 
 **Proved of an explanation's `inputs` and `steps`:**
-- A step's formula, worked out on its true operands, gives the quantity that the step is named for. Each operand is a constant, or is explained earlier.
+- A step's formula, worked out on its true operands, gives the quantity that the step is named for. Worked out on their units, it gives that quantity's unit. Each operand is a constant, or is explained earlier.
 - Each input and named result that was found in the history is listed once, under its name, and no two of them have the same name.
-- An input's number is exact. A step's last line is its true value, rounded to the places shown. That line is marked `=` just when it's both the true value and exactly what the displayed operands give.
+- An input's number is exact. A step's last line is its true value, rounded to the places shown. Each has a percent sign just when it's a percent. That last line is marked `=` just when it's both the true value and exactly what the displayed operands give.
 - A line of substituted numbers is marked `=` only if every operand's figure is exact.
 - A step for a cap or a minimum has a note, which says that it applies just when the amount is beyond it.
-- The rule for what's trivial never changes a value, and never picks a name, a cap or a minimum. The only operands that it drops are constants.
+- The rule for what's trivial never changes a value, a unit or a percent sign, and never picks a name, a cap or a minimum. The only operands that it drops are constants.
 
 **Checked on every call:**
 - Each number in a step is its true value rounded to the places shown, the displayed operands give the displayed result, and they show which side of a cap or minimum applies. Digits are added until that check passes, and the check itself is proved.
-- Shared work is recognized by a SHA-256 hash of its history, and what's found must have the same value. Canceling a fraction must leave no remainder. The proofs above rest on these two checks, which panic if they fail.
+- Shared work is recognized by a SHA-256 hash of its history, and what's found must have the same value and unit. Canceling a fraction must leave no remainder. The proofs above rest on these two checks, which panic if they fail.
 
 **Where the proofs stop, and there are only tests:**
 - That the whole history is found, so that no input, name, cap or minimum is missing, and that shared work appears once.
 - That `explain` hands back what those stages made, that it fails only for a duplicate name, and that the search for digits ends. That the time it takes grows in step with the number of steps.
 - Writing a formula as text, with its names, constants, figures and parentheses in the right places. The wording of notes, and the layout of the page.
+- Reading and writing a unit as text: that a number gets the unit that was written and shows the one that it has, where money signs and commas go, what's malformed, and that a printed number can be given back. That the order of a unit's parts doesn't matter, and that parts which cancel leave nothing behind.
+- That a plain zero gets its own step where it would look like an unlike term.
 - Which names are refused, quoted or taken to look the same, and the names that are made up for other steps.
 - How many digits are shown, and that a `Fraction` is in lowest terms.
 
-For these, generated calculations with awkward names go through a separate model, and a reader that has only the printed text checks every line, sign and digit. The names, numbers and operations that the reader finds must be just those that the model expects.
+For these, generated calculations with awkward names, units and percents go through a separate model, and a reader that has only the printed text checks every line, sign, digit and unit, and gives each number back as an input. The names, numbers and operations that the reader finds must be just those that the model expects.
