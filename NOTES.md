@@ -1,10 +1,9 @@
 # Notes
 
 ## Open questions
-- **Is a number malformed if its meaning is clear, but it's never printed that way?** We refuse `5 €`, `$5 €`, `5 m·m` and `5 m/m`, as the ticket refuses `5kg`. The alternative is to accept and tidy them.
-- **May the list `3`, `-3`, `$5` be summed?** We refuse it in any order, since `3` and `$5` are unlike. The alternative is to go by the running total, which is a plain zero when it meets `$5`.
-- **Is multiplying a percent by a constant 1 trivial?** We show it, since it turns `8.25%` into `0.0825`, which rounds differently. Multiplying `$5` by a constant `100%` changes nothing, and is folded.
-- **Does `$5 h` need parentheses after `÷`?** We give it them, since its unit is `$·h`, though the number doesn't show the `·`.
+- **What should money show when two places would break a rule below?** We keep the rule, and show more places. `$3.33 × 3` doesn't give `$10.00` by hand, so it's `$3.333 × 3`. The alternative is a bill that can be a cent or more out when it's checked. A program that rounds each amount to the cent never meets this.
+- **Is an input or a constant with a fraction of a cent rounded too?** We round it, as the ticket says, and mark its line: `fee ≈ $0.13` for `$0.125`. A program with its own layout must now print each input's `sign`. The alternative is to show such numbers in full.
+- **Is an amount that was rounded to 3 places still that amount after a cap or a minimum?** We say so if it's the side that was chosen, so `$6.079, capped at $10.00` is `$6.079`. The alternative is `≈ $6.08`.
 
 ## Rules that must always hold
 1. The answer is exact. Nothing is rounded unless the program asked for it.
@@ -20,26 +19,33 @@
 ## Other rules that a user would notice
 - To check by hand is to work a step out from its displayed numbers, round to as many places as its result shows, and get that result digit for digit. So an exactly whole result may check only to the nearest whole: `0.3333 × 3000 - 1000 ≈ 0` is -0.1 by hand.
 - `at_most` is a cap, or the lesser of two numbers. A minimum is a least amount, which is `at_least`.
-- These are trivial, and are folded: arithmetic that has no name and is used once, adding a constant 0, multiplying by a constant 1, rounding that changes nothing, and a line that would repeat its neighbor. A cap or a minimum is never folded, even when it doesn't apply. An operation that changes the unit or the percent sign is never dropped.
+- These are trivial, and are folded: arithmetic that has no name and is used once, adding a constant 0, multiplying by a constant 1, rounding that changes nothing, and a line that would repeat its neighbor. A cap or a minimum is never folded, even when it doesn't apply. An operation that changes the unit or the percent sign is never dropped. So a percent times a constant 1 is shown, and `$5` times a constant `100%` is folded.
 - Names whose letters only look alike, as a Latin "e" and a Cyrillic "е" do, are different. So are such units.
 - A result can't take the name of the one quantity that it's made from. Explaining `sum([rent]).named("rent")` fails, as two quantities with one name.
-- Two quantities are the same if they were reached in the same way from the same names and numbers, even by separate calls. The inputs "2" and "2.0" differ, as do "5 kg" and "5 lb", and "50%" and "0.50".
+- Two quantities are the same if they were reached in the same way from the same names and numbers, even by separate calls. The inputs "2" and "2.0" differ, as do "$2" and "$2.00", which look the same, "5 kg" and "5 lb", and "50%" and "0.50".
 - Inputs are listed first, in the order they'd have if each answer were written out as one long formula. What an answer doesn't depend on is left out.
 - An answer with no name is called "answer", or "answer 1" and so on if there are several. If the program used that name too, explaining fails.
 - Another step with no name is called "tax before rounding", "fee before the cap" or "fee before the minimum" where that fits, and otherwise "step 1" and so on. Names that the program used are skipped.
 - A formula has at most 12 numbers. A longer one is split into steps, such as running totals.
 - An input of 0 or 1 is never folded away, though a constant is.
-- An approximate number has at least 4 significant digits and 2 places, and an amount about to be rounded has 2 more places than it's rounded to. A number that would be exact with up to 3 more places gets them.
-- Inputs keep the places they were written with. A sum or a difference keeps the most that its terms were written with, and a product or a quotient keeps up to 2 of them.
+- An amount of money is a number whose whole unit is `$`, `€` or `£`. Wherever it's shown, it has two places, and is filled out with zeros or rounded with halves away from zero. Less than half a cent is `≈ $0.00`, with no minus.
+- An amount of money that's about to be rounded, or that the program rounded to more than two places, gets its digits as other numbers do, but has at least two places. The second kind keeps them when it's named, or chosen by a cap or a minimum, and even if its rounding changed nothing and was folded.
+- Other amounts of money get more places only for a step that wouldn't otherwise check by hand, show which side of a limit applies, or show a result within its limit. They then have them wherever they're shown in that explanation. A step's other numbers get more digits first, and equal amounts in it get them together.
+- A result of exactly half a cent shows its third place if 15 more digits of its operands don't make the step check, as in `0.3333 × $0.375 ≈ $0.125`.
+- Any other number with `$`, `€` or `£` before its digits is filled out with zeros to two places, and isn't cut to two. The zeros that money gains don't count as places that it was written with.
+- Apart from money that's shown to the cent, an approximate number has at least 4 significant digits and 2 places, and an amount about to be rounded has 2 more places than it's rounded to. A number that would be exact with up to 3 more places gets them.
+- Apart from such money, inputs keep the places they were written with. A sum or a difference keeps the most that its terms were written with, and a product or a quotient keeps up to 2 of them.
 - When an amount equals its cap or minimum, the step says that the limit changes nothing.
 - A name that could be read as a number or as arithmetic is quoted. That's any name that doesn't start with a letter, or that has an invisible character, a hyphen or another symbol, apart from `_`, `.` and an apostrophe. So "year-end" is quoted, and "width x height" isn't. Runs of spaces in a name become one, and case matters.
 - Invisible characters in a name are kept, but don't tell two names apart: explaining fails if that's their only difference. A name with nothing else is blank.
+- A number is refused if nothing is printed that way, even if its meaning is clear, as with `5 €`, `$5 €`, `5 m·m` and `5 m/m`.
 - A number with an exponent is refused. Only a number with a money sign before its digits has commas. It's printed with them, and may be written with all of them or none.
 - A unit's parts are the money signs `$`, `€`, `£` and `¥`, and words in any alphabet, whose case matters and whose accents are normalized. A word can't have an invisible character. A part is written once, and may have a whole power of 2 or more, with no leading zero.
 - A money sign goes before the digits, after any minus, if it's the only one above the line and has no power. The other parts above the line follow after a space, joined by `·`, and then each part below follows its own `/`. Each side is printed in order of character code, and may be written in any order.
-- After `÷`, a number whose unit has `/` or `·` is in parentheses.
+- After `÷`, a number whose unit has `/` or `·` is in parentheses. That includes `$5.00 h`, whose unit is `$·h`.
 - Products and quotients multiply and cancel units, and naming and rounding keep them. No two parts are related.
 - A sum, difference, cap or minimum needs the same unit on both sides, or none on either. A plain zero, which has no unit and isn't a percent, fits anything, and the result takes the other side's unit or percent sign.
+- A list with two unlike terms has no sum, in any order, even if some cancel, as in `3`, `-3`, `$5`.
 - A plain zero may be an input or a result. If it's worked out and then takes a unit or a percent sign, it gets its own step, so that no line reads `$5 + 3 - 3`.
 - A percent has no unit. A sum, difference, cap or minimum of two percents is a percent, and so is one that's named or rounded. Other operations give what its bare number would, and `10%` counts as `0.10`.
 - A percent's places are counted as it's shown, for rounding, for choosing digits and for checking by hand.
