@@ -134,7 +134,8 @@ fn first_places(node: Node) -> Size {
 // Otherwise it returns `wanted`.
 fn fitted(node: Node, wanted: Size) -> Size {
   longer = Figure.of(node.exact, wanted + spare_places)
-  max(node.min_places, if longer.is_exactly(node.exact) { longer.needed_places() } else { wanted })
+  places = if longer.is_exactly(node.exact) { longer.needed_places() } else { wanted }
+  max(node.filled_places(), places)
 }
 
 // Adds digits to a step's least precise operands until it checks by hand. That ends, because the

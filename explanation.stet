@@ -97,7 +97,7 @@ fn write_input(draft: Draft) -> Input {
   Input { name: "{draft.name}", number: draft.node.measure.write(given_figure(draft)) }
 }
 
-fn given_figure(draft: Draft) -> Figure { Figure.of(draft.node.exact, draft.node.min_places) }
+fn given_figure(draft: Draft) -> Figure { Figure.of(draft.node.exact, draft.node.filled_places()) }
 
 fn write_step(draft: Draft, working: Working, drafts: [Draft], results: [Figure]) -> Step {
   proved require is_working_of(working, draft)

@@ -4,7 +4,7 @@ import sha256 { Sha256 }
 import ./figure { fits_in, rounds_to }
 import ./fraction { Fraction, Operator }
 import ./limit { Limit }
-import ./measure { Measure }
+import ./measure { Measure, cent_places }
 import ./name { Name }
 
 internal type Kind =
@@ -25,7 +25,7 @@ internal type Node {
   pub readonly operands: List<Frozen<Node>>,
   pub readonly exact: Fraction,
   pub readonly measure: Measure,
-  pub readonly min_places: Size,  // Zeros are added up to here, so that money shows as 25.00.
+  pub readonly min_places: Size,  // Zeros are added up to here, so that a total shows as 25.00.
   pub readonly digest: Digest,
 }
   // The history is true: each value is what its operation gives.
@@ -105,6 +105,12 @@ internal fn Node.name(self) -> Name? {
     :input(label) | :named(label) => label
     :constant | :as_percent | :arithmetic(_) | :limited(_) | :rounded(_, _) => none
   }
+}
+
+// The zeros that money gains aren't in `min_places`, which passes on to other numbers and tells
+// quantities apart.
+internal fn Node.filled_places(self) -> Size {
+  if @measure.unit.has_cents() { max(@min_places, cent_places) } else { @min_places }
 }
 
 internal fn Node.is_plain_zero(self) -> Bool { @measure.is_plain() and @exact.numerator.is_zero() }

@@ -5,6 +5,8 @@ import unicode
 
 internal const money_signs: List<Text> = ["$", "€", "£", "¥"]
 
+const signs_with_cents: List<Text> = ["$", "€", "£"]
+
 internal spec fn is_money_sign(text: [u8]) -> Bool {
   text == "$" or text == "€" or text == "£" or text == "¥"
 }
@@ -91,6 +93,9 @@ internal fn Unit.prefix(self) -> Text {
   signs = @parts.filter(part => part.is_above() and money_signs.has(part.name))
   if signs is [sign] and sign.power.to_int() == 1 { sign.name } else { "" }
 }
+
+// Whether $, € or £ goes before a number's digits.
+internal fn Unit.has_cents(self) -> Bool { not @is_empty() and signs_with_cents.has(@prefix()) }
 
 // Returns what goes after a number's digits, such as " h·kW" or "/day".
 internal fn Unit.suffix(self) -> Text {

@@ -2,7 +2,7 @@
 // and this checks that nothing is missing or repeated.
 
 import decimal
-import ./measured { Measured, places_shown, read_measured }
+import ./measured { Measured, filled, places_shown, read_measured }
 import ./reader { Known }
 import ./school { read_number }
 
@@ -107,5 +107,5 @@ pub fn History.check_mentions(self, answers: [Size], known: Map<Text, Known>) {
     each.operations + each.terms.filter(term => values.has(term) or read_measured(term) is not none)
   })
 
-  expect found.sorted() == mentions.sorted()
+  expect found.sorted() == mentions.map(mention => filled(mention)).sorted()
 }

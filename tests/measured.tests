@@ -19,6 +19,18 @@ pub fn decimal_in(text: Str) -> Text { cut_after_digits(text).0 }
 
 pub fn places_shown(text: Str) -> Size { places_in(decimal_in(text)) }
 
+pub fn has_cents(text: Str) -> Bool {
+  ["$", "€", "£"].any(sign => text.trim_prefix("-").starts_with(sign))
+}
+
+// Fills a number out with zeros to two places, if it has $, € or £ before its digits.
+pub fn filled(text: Str) -> Text {
+  places = places_shown(text)
+  if not has_cents(text) or places >= 2 { return text }
+  rest = cut_after_digits(text).1
+  "{text.trim_suffix(rest)}{if places == 0 { ".00" } else { "0" }}{rest}"
+}
+
 // Reads a printed number, and checks that it's printed in the one right way.
 pub fn read_measured(text: Str) -> Measured? {
   (digits, rest) = cut_after_digits(text)

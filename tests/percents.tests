@@ -91,8 +91,8 @@ test "a percent that has no name is still shown as one where it's used" {
     step 1 = part ÷ whole
            = $1.00 ÷ $3.00
            ≈ 33.333%
-    cut = step 1 × $600
-        ≈ 33.333% × $600
+    cut = step 1 × $600.00
+        ≈ 33.333% × $600.00
         ≈ $200.00
     """
 }

@@ -3,7 +3,7 @@
 import codec
 import showwork { input }
 import unicode
-import ./measured { Measured, combine, decimal_in, places_shown, read_measured }
+import ./measured { Measured, combine, decimal_in, has_cents, places_shown, read_measured }
 import ./school { order }
 
 pub data Known {
@@ -59,6 +59,7 @@ pub fn check_quantity(text: Str, exact: Measured) {
 fn check_figure(figure: Str, exact: Measured) {
   expect number_in(figure) == exact.rounded(places_shown(figure), :half_up)
   expect number_in(figure) == exact or (digits_in(figure) >= 4 and places_shown(figure) >= 2)
+  expect not has_cents(figure) or places_shown(figure) >= 2
   check_given_back(figure)
 }
 

@@ -24,7 +24,7 @@ test "the order of a unit's parts doesn't matter" {
 test "naming and rounding keep a unit" {
   rate = constant("-$10000").divided_by(constant("3 h")).named("rate")
   expect "{rate}" == "≈ -$3,333.33/h"
-  expect "{rate.rounded(0, :floor)}" == "-$3,334/h"
+  expect "{rate.rounded(0, :floor)}" == "-$3,334.00/h"
 }
 
 test "a quantity gives its unit, and its bare number" {
@@ -36,7 +36,7 @@ test "a quantity gives its unit, and its bare number" {
 
 test "a number that isn't text can be given a unit" {
   expect ["min", "$", "h·$/day", "/day", "", "%"].map(unit => "{from_int_in(-1200, unit)}")
-    == ["-1200 min", "-$1,200", "-$1,200 h/day", "-1200/day", "-1200", "-1200%"]
+    == ["-1200 min", "-$1,200.00", "-$1,200.00 h/day", "-1200/day", "-1200", "-1200%"]
   expect from_decimal_in(Usd.units(825), "%").value() == constant("0.0825").value()
 
   rate = from_decimal_in(Usd.units(8500), "$/h").named("rate")
@@ -97,7 +97,7 @@ test "a plain zero fits anything, and the result takes the other side's unit" {
 test "money can have a minimum of 0, or be added to an empty sum" {
   balance = constant("$40.00").minus(constant("$55.00"))
   expect "{balance}" == "-$15.00"
-  expect "{balance.at_least(constant("0"))}" == "$0"
+  expect "{balance.at_least(constant("0"))}" == "$0.00"
   expect "{sum([]).named("parts").plus(constant("$60.00"))}" == "$60.00"
 }
 
@@ -160,18 +160,18 @@ fn quotient(top: Str, bottom: Str) -> Text {
 test "a divisor's unit can't be taken for more of the formula" {
   expect quotient("6 m/s", "2 m/s") == "6 m/s ÷ (2 m/s)"
   expect ["2 h·kW", "2/day", "$2 h", "-$2/h"].map(divisor => quotient("6", divisor))
-    == ["6 ÷ (2 h·kW)", "6 ÷ (2/day)", "6 ÷ ($2 h)", "6 ÷ (-$2/h)"]
+    == ["6 ÷ (2 h·kW)", "6 ÷ (2/day)", "6 ÷ ($2.00 h)", "6 ÷ (-$2.00/h)"]
   expect ["2 m^2", "$2", "2%"].map(divisor => quotient("6", divisor))
-    == ["6 ÷ 2 m^2", "6 ÷ $2", "6 ÷ 2%"]
+    == ["6 ÷ 2 m^2", "6 ÷ $2.00", "6 ÷ 2%"]
   expect lines(from_int(6).divided_by(input("m/s", "2 m/s")))[0] == `6 ÷ "m/s"`
 }
 
-test "a limit's note shows a constant as it was written" {
+test "a limit's note shows a constant as its formula does" {
   balance = constant("$40.00").minus(constant("$55.00")).named("balance")
   expect balance.at_least(constant("0")).explain().steps[1].notes
     == ["The minimum applies, because balance is less than 0."]
   expect balance.at_most(constant("$1000")).explain().steps[1].notes
-    == ["The cap doesn't apply, because balance is less than $1,000."]
+    == ["The cap doesn't apply, because balance is less than $1,000.00."]
 }
 
 test "numbers that differ only in their units are different quantities" {
