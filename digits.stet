@@ -3,6 +3,7 @@
 import ./figure { Figure }
 import ./formula { Formula }
 import ./fraction { Fraction }
+import ./measure { cent_places }
 import ./node { Node }
 import ./outline { Draft }
 import ./working { Working }
@@ -77,7 +78,10 @@ internal spec fn is_working_of(numbers: Working?, draft: Draft) -> Bool {
 internal fn usual_figure(node: Node) -> Figure {
   claim result.is_rounding_of(node.exact, :half_up)
 
-  Figure.of(node.exact, fitted(node, first_places(node)))
+  Figure.of(
+    node.exact,
+    if node.is_in_cents() { cent_places } else { fitted(node, first_places(node)) },
+  )
 }
 
 // The places that each value needs. It goes by value, so that a number looks the same under each of

@@ -26,6 +26,7 @@ internal type Node {
   pub readonly exact: Fraction,
   pub readonly measure: Measure,
   pub readonly min_places: Size,  // Zeros are added up to here, so that a total shows as 25.00.
+  pub readonly is_finely_rounded: Bool,  // It's money that the program rounded to over two places.
   pub readonly digest: Digest,
 }
   // The history is true: each value is what its operation gives.
@@ -97,7 +98,19 @@ internal fn record(
   }
 
   for operand in operands { hash.add(operand.digest) }
-  Frozen.of(Node { kind, operands, exact, measure, min_places, digest: hash.digest() })
+  is_finely_rounded = measure.unit.is_money() and kind.gives_finely_rounded(operands, exact)
+  digest = hash.digest()
+  Frozen.of(Node { kind, operands, exact, measure, min_places, is_finely_rounded, digest })
+}
+
+// A name or a limit hands on an amount that it was given, but arithmetic makes a new one.
+fn Kind.gives_finely_rounded(self, operands: [Frozen<Node>], value: Fraction) -> Bool {
+  match self {
+    :rounded(places, _) => places > cent_places
+    :named(_) | :limited(_) =>
+      operands.first_where(operand => operand.exact == value)?.is_finely_rounded else false
+    :constant | :input(_) | :as_percent | :arithmetic(_) => false
+  }
 }
 
 internal fn Node.name(self) -> Name? {
@@ -106,6 +119,9 @@ internal fn Node.name(self) -> Name? {
     :constant | :as_percent | :arithmetic(_) | :limited(_) | :rounded(_, _) => none
   }
 }
+
+// Whether it's shown to the cent, unless a step needs more of it.
+internal fn Node.is_in_cents(self) -> Bool { @measure.unit.is_money() and not @is_finely_rounded }
 
 // The zeros that money gains aren't in `min_places`, which passes on to other numbers and tells
 // quantities apart.

@@ -97,6 +97,9 @@ internal fn Unit.prefix(self) -> Text {
 // Whether $, € or £ goes before a number's digits.
 internal fn Unit.has_cents(self) -> Bool { not @is_empty() and signs_with_cents.has(@prefix()) }
 
+// Whether the whole unit is $, € or £.
+internal fn Unit.is_money(self) -> Bool { @parts.size == 1 and @has_cents() }
+
 // Returns what goes after a number's digits, such as " h·kW" or "/day".
 internal fn Unit.suffix(self) -> Text {
   claim result.is_empty() or result[0] is ' ' | '/'

@@ -5,7 +5,7 @@ import random
 import showwork { Quantity, constant, explain_all, input, sum }
 import unicode
 import ./history { Event, History }
-import ./measured { Measured, combine, read_measured }
+import ./measured { Measured, combine, places_shown, read_measured }
 import ./reader { check_explanation, check_quantity, masked }
 
 // These make for ties, thirds, trivial steps, near misses and numbers of very different sizes.
@@ -151,6 +151,11 @@ fn check_moves(moves: [Move], spacing: Int, given: [Text] = numbers, percents: [
     expect value.numerator == pair.model.number.top
       and value.denominator == pair.model.number.bottom
     check_quantity("{pair.quantity}", pair.model)
+    if pair.model.is_money() {
+      expect (places_shown("{pair.quantity}".trim_prefix("≈ ")) > 2)
+        == run.history.is_finely_rounded(pair.at)
+    }
+
     bits = value.numerator.magnitude.bit_length() + value.denominator.magnitude.bit_length()
     if bits <= max_bits and pair.model.powers.all((_, power) => power.abs() <= max_power) {
       run.pairs.push(pair)

@@ -66,6 +66,20 @@ fn History.shown_for(self, at: Size) -> Size {
   shown
 }
 
+// Whether it's an amount that was rounded to more than two places, and then only named or limited.
+pub fn History.is_finely_rounded(self, at: Size) -> Bool {
+  event = @events[at]
+  match event.action {
+    :named(_) => @is_finely_rounded(event.operands[0])
+    :operation("cap" | "minimum") => {
+      is_unchanged = @events[event.operands[0]].value.number == event.value.number
+      @is_finely_rounded(event.operands[if is_unchanged { 0 } else { 1 }])
+    }
+    :operation(word) => word.split(' ').get(1)?.to_int() is some(places) and places > 2
+    :constant(_) | :input(_, _) | :percent => false
+  }
+}
+
 // Adds an event to `needed`, after all that it depends on.
 fn History.visit(self, at: Size, edit needed: Set<Size>) {
   if needed.has(at) { return }

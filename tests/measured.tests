@@ -77,6 +77,10 @@ pub fn Measured.is_written_like(self, other: Measured) -> Bool {
   @powers == other.powers and @is_percent == other.is_percent
 }
 
+pub fn Measured.is_money(self) -> Bool {
+  ["$", "€", "£"].any(sign => @powers == Map.of_pairs([(Text(sign), 1)]))
+}
+
 fn Measured.is_plain_zero(self) -> Bool {
   @number.top.is_zero() and @powers.is_empty() and not @is_percent
 }

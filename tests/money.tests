@@ -2,6 +2,8 @@ import showwork { Input, Quantity, constant, from_int, from_int_in, input }
 
 fn over(top: Str, bottom: Str) -> Quantity { constant(top).divided_by(constant(bottom)) }
 
+type Usd = Decimal(2)
+
 test "a pay slip shows its money to the cent" {
   pay = input("hours", "7.5 h").times(input("wage", "$17/h")).named("pay")
   paid = pay.at_most(input("daily limit", "$120")).named("paid")
@@ -57,4 +59,31 @@ test "a step checks by hand to the zeros that its result gains" {
 
 test "amounts that were written differently still differ, though they look the same" {
   expect input("fee", "$5").plus(input("fee", "$5.00")).explain() fails :duplicate_name("fee")
+}
+
+test "money by itself is rounded to the cent, with halves away from zero" {
+  expect ["£7.500", "$0.125", "-€0.125", "$0.1249", "$999.995", "-$0.004"].map(
+    text => "{constant(text)}"
+  ) == ["£7.50", "≈ $0.13", "≈ -€0.13", "≈ $0.12", "≈ $1,000.00", "≈ $0.00"]
+}
+
+test "showing money to the cent doesn't round its value" {
+  share = input("bill", "$10").divided_by(constant("3")).named("share")
+  expect "{share} {share.value()}" == "≈ $3.33 10/3" and share.to_decimal<Usd>() is none
+}
+
+fn exact_tax() -> Quantity {
+  input("subtotal", "$73.68").times(input("tax rate", "8.25%"))
+}
+
+test "money that was rounded to more than two places keeps them" {
+  expect [0, 2, 3, 5].map(places => "{exact_tax().rounded(places, :half_up).named("tax")}")
+    == ["$6.00", "$6.08", "$6.079", "$6.07860"]
+}
+
+test "a limit hands on an amount's places, and arithmetic doesn't" {
+  tax = exact_tax().rounded(3, :half_up)
+  expect "{tax.at_most(constant("$10"))} {constant("$10").at_most(tax)}" == "$6.079 $6.079"
+  expect "{tax.at_most(constant("$5.125"))} {tax.plus(constant("$1"))}" == "≈ $5.13 ≈ $7.08"
+  expect "{tax.rounded(2, :down)}" == "$6.07"
 }

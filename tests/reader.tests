@@ -55,10 +55,14 @@ pub fn check_quantity(text: Str, exact: Measured) {
   expect text.starts_with("≈ ") == (number_in(figure) != exact)
 }
 
-// No digit is wrong, and an approximate number has at least 4 significant digits and 2 places.
+// No digit is wrong, and an approximate number has at least 2 places. Unless it's money, it has at
+// least 4 significant digits.
 fn check_figure(figure: Str, exact: Measured) {
   expect number_in(figure) == exact.rounded(places_shown(figure), :half_up)
-  expect number_in(figure) == exact or (digits_in(figure) >= 4 and places_shown(figure) >= 2)
+  if number_in(figure) != exact {
+    expect places_shown(figure) >= 2 and (exact.is_money() or digits_in(figure) >= 4)
+  }
+
   expect not has_cents(figure) or places_shown(figure) >= 2
   check_given_back(figure)
 }
@@ -68,7 +72,15 @@ fn check_given_back(figure: Str) {
   given = input("x", figure)
   shown = number_in(figure).number
   expect given.value().numerator == shown.top and given.value().denominator == shown.bottom
-  expect "{given}" == figure
+
+  // Money only prints more than two places by itself if it was rounded to them.
+  in_full = if number_in(figure).is_money() {
+    given.rounded(places_shown(figure), :up)
+  } else {
+    given
+  }
+
+  expect "{in_full}" == figure
 }
 
 // Counts significant digits.
