@@ -4,7 +4,7 @@ import ./figure { Figure }
 import ./formula { Formula }
 import ./fraction { Fraction }
 import ./measure { cent_places }
-import ./node { Node }
+import ./node { Digest, Node }
 import ./outline { Draft }
 import ./working { Working }
 
@@ -24,6 +24,10 @@ const places_before_rounding = 2
 // back up to this many significant digits, and beyond that the step just shows the digits itself.
 const max_carried_digits = 15
 
+// A result that's displayed at a tie gets another place if this many more digits of its operands
+// don't reach it.
+const max_digits_for_tie = 15
+
 // Returns the numbers of each step, or none for an input.
 internal fn choose_digits(drafts: [Draft]) -> List<Working?> {
   claim result.size == drafts.size
@@ -36,16 +40,16 @@ internal fn choose_digits(drafts: [Draft]) -> List<Working?> {
 // More digits for one step can upset another that shows the same value, so that one is searched
 // again. This ends, since digits are only added, and only up to `max_carried_digits`.
 fn settle(drafts: [Draft]) -> Wanted {
-  showing = steps_by_value(drafts)
   var wanted = Wanted.at_first(drafts), is_waiting = List.filled(drafts.size, true)
+  showing = steps_by_key(drafts, wanted)
 
   // Needs mostly pass from a result back to its operands, so the last step goes first.
   var waiting = Deque.of(List.filled_by(drafts.size, at => drafts.size - 1 - at))
   while waiting.pop_front() is some(at) {
     is_waiting[at] = false
     formula = drafts[at].formula else continue
-    for value in wanted.carry_back(search(drafts[at], formula, wanted)) {
-      for upset in showing[value] {
+    for key in wanted.carry_back(drafts[at], search(drafts[at], formula, wanted)) {
+      for upset in showing[key] {
         if not is_waiting[upset] { waiting.push_back(upset) }
         is_waiting[upset] = true
       }
@@ -55,12 +59,14 @@ fn settle(drafts: [Draft]) -> Wanted {
   wanted
 }
 
-// Returns the positions of the steps that show each value, as their result or as an operand.
-fn steps_by_value(drafts: [Draft]) -> Map<Fraction, List<Size>> {
-  var steps = Map<Fraction, List<Size>>()
+// Returns the positions of the steps that show each number, as their result or as an operand.
+fn steps_by_key(drafts: [Draft], wanted: Wanted) -> Map<Key, List<Size>> {
+  var steps = Map<Key, List<Size>>()
   for at, draft in drafts {
-    steps.get_or_insert(draft.node.exact, []).push(at)
-    for operand in draft.operands { steps.get_or_insert(operand.node.exact, []).push(at) }
+    steps.get_or_insert(wanted.key_of(draft.node), []).push(at)
+    for operand in draft.operands {
+      steps.get_or_insert(wanted.key_of(operand.node), []).push(at)
+    }
   }
 
   steps
@@ -84,43 +90,74 @@ internal fn usual_figure(node: Node) -> Figure {
   )
 }
 
-// The places that each value needs. It goes by value, so that a number looks the same under each of
-// its names, and after a limit that left it alone.
-type Wanted { places: Map<Fraction, Size> = Map() }
+// Places go by value, so that a number looks the same under each of its names, and after a limit
+// that left it alone. But money that's shown to the cent only gets those that it needs itself.
+type Key = value(Fraction) | cents(Digest)
+
+// The places that each number needs. The amounts in `in_full` aren't cut to the cent, since they're
+// part of a rounding.
+type Wanted { places: Map<Key, Size> = Map(), in_full: Set<Digest> = Set() }
 
 fn Wanted.at_first(drafts: [Draft]) -> Wanted {
   var wanted = Wanted {}
   for draft in drafts {
-    _ = wanted.raise(draft.node.exact, first_places(draft.node))
+    _ = wanted.raise(:value(draft.node.exact), first_places(draft.node))
     if draft.formula is some(:rounded(places, _)) {
-      _ = wanted.raise(draft.operands[0].node.exact, places + places_before_rounding)
+      amount = draft.operands[0].node
+      _ = wanted.raise(:value(amount.exact), places + places_before_rounding)
+      wanted.in_full.add(amount.digest)
     }
   }
 
   wanted
 }
 
-// Returns false if the value already had that many places.
-fn Wanted.raise(edit self, value: Fraction, places: Size) -> Bool {
-  if places <= (@places.get(value) else 0) { return false }
-  @places[value] = places
+// An input or a constant is still shown in full, since its line can't be marked approximate.
+fn Wanted.is_in_cents(self, node: Node) -> Bool {
+  node.is_in_cents() and not @in_full.has(node.digest) and not node.operands.is_empty()
+}
+
+fn Wanted.key_of(self, node: Node) -> Key {
+  if @is_in_cents(node) { :cents(node.digest) } else { :value(node.exact) }
+}
+
+// Returns false if the number already had that many places.
+fn Wanted.raise(edit self, key: Key, places: Size) -> Bool {
+  if places <= @places_for(key) { return false }
+  @places[key] = places
   true
 }
 
-// Asks for a step's operands to be displayed everywhere as they are there. Returns those for which
+fn Wanted.places_for(self, key: Key) -> Size {
+  @places.get(key) else if key is :cents(_) { cent_places } else { 0 }
+}
+
+// Asks for a step's numbers to be displayed everywhere as they are there. Returns those for which
 // that's a change.
-fn Wanted.carry_back(edit self, working: Working) -> List<Fraction> {
-  var raised = List<Fraction>()
+fn Wanted.carry_back(edit self, draft: Draft, working: Working) -> List<Key> {
+  var raised = List<Key>()
   for at, shown in working.figures {
-    if shown.digit_count() <= max_carried_digits and @raise(working.operands[at], shown.places) {
-      raised.push(working.operands[at])
-    }
+    key = @key_of(draft.operands[at].node)
+    if shown.digit_count() <= max_carried_digits and @raise(key, shown.places) { raised.push(key) }
+  }
+
+  // Only money gains places in its own step.
+  if draft.node.measure.unit.is_money() {
+    key = @key_of(draft.node)
+    if @raise(key, working.answer_figure.places) { raised.push(key) }
   }
 
   raised
 }
 
-fn Wanted.places_of(self, node: Node) -> Size { fitted(node, @places.get(node.exact) else 0) }
+fn Wanted.places_of(self, node: Node) -> Size { @fitted(node, @places_for(@key_of(node))) }
+
+// Money that's shown to the cent gets no spare places, and no zeros after its cents.
+fn Wanted.fitted(self, node: Node, places: Size) -> Size {
+  if not @is_in_cents(node) { return fitted(node, places) }
+  shown = Figure.of(node.exact, places)
+  if shown.is_exactly(node.exact) { max(cent_places, shown.needed_places()) } else { places }
+}
 
 fn first_places(node: Node) -> Size {
   value = node.exact
@@ -142,19 +179,32 @@ fn fitted(node: Node, wanted: Size) -> Size {
   max(node.filled_places(), places)
 }
 
-// Adds digits to a step's least precise operands until it checks by hand. That ends, because the
-// displayed operands close in on the true ones, and a true value that lies on a boundary of
-// rounding has a last digit, so it's eventually displayed exactly.
+// Returns numbers for a step that check by hand.
 fn search(draft: Draft, formula: Formula, wanted: Wanted) -> Working {
   claim if draft.formula == formula { is_working_of(result, draft) }
 
+  var answer_places = wanted.places_of(draft.node)
+  loop {
+    if add_digits(draft, formula, wanted, answer_places) is some(working) { return working }
+    answer_places += 1
+  }
+}
+
+// Adds digits to a step's least precise operands until it checks by hand. That ends, because the
+// displayed operands close in on the true ones, and a true value that lies on a boundary of
+// rounding has a last digit, so it's eventually displayed exactly. The exception is money that's
+// displayed at a tie, as $0.125 is by $0.13, and then this may give up and return none.
+fn add_digits(draft: Draft, formula: Formula, wanted: Wanted, answer_places: Size) -> Working? {
+  claim if draft.formula == formula and result is not none { is_working_of(result, draft) }
+
   values = draft.operands.map(operand => operand.node.exact)
-  answer_places = wanted.places_of(draft.node)
   var places = draft.operands.map(operand => wanted.places_of(operand.node)), added = 0
   loop {
     if Working.check(formula, values, places, draft.node.exact, answer_places) is some(working) {
       return working
     }
+
+    if added >= max_digits_for_tie and is_tie(draft.node.exact, answer_places) { return none }
 
     var precisions = Map<Size, Int>()
     for at, value in values {
@@ -167,12 +217,16 @@ fn search(draft: Draft, formula: Formula, wanted: Wanted) -> Working {
     goal = (precisions.values().min() else panic("a step with exact operands checks")) + stride
     for at, reached in precisions {
       if reached < goal {
-        places[at] = fitted(draft.operands[at].node, places[at] + goal - reached)
+        places[at] = wanted.fitted(draft.operands[at].node, places[at] + goal - reached)
       }
     }
 
     added += stride
   }
+}
+
+fn is_tie(value: Fraction, places: Size) -> Bool {
+  Figure.of(value, places, :half_up) != Figure.of(value, places, :half_down)
 }
 
 // A product is as good as its operands' significant digits, and anything else as their places.

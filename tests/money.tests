@@ -1,8 +1,9 @@
-import showwork { Input, Quantity, constant, from_int, from_int_in, input }
-
-fn over(top: Str, bottom: Str) -> Quantity { constant(top).divided_by(constant(bottom)) }
+import showwork { Input, Quantity, constant, explain_all, from_int, from_int_in, input, sum }
+import ./reader { check_explanation }
 
 type Usd = Decimal(2)
+
+fn over(top: Str, bottom: Str) -> Quantity { constant(top).divided_by(constant(bottom)) }
 
 test "a pay slip shows its money to the cent" {
   pay = input("hours", "7.5 h").times(input("wage", "$17/h")).named("pay")
@@ -68,8 +69,7 @@ test "money by itself is rounded to the cent, with halves away from zero" {
 }
 
 test "showing money to the cent doesn't round its value" {
-  share = input("bill", "$10").divided_by(constant("3")).named("share")
-  expect "{share} {share.value()}" == "≈ $3.33 10/3" and share.to_decimal<Usd>() is none
+  expect "{share()} {share().value()}" == "≈ $3.33 10/3" and share().to_decimal<Usd>() is none
 }
 
 fn exact_tax() -> Quantity {
@@ -86,4 +86,88 @@ test "a limit hands on an amount's places, and arithmetic doesn't" {
   expect "{tax.at_most(constant("$10"))} {constant("$10").at_most(tax)}" == "$6.079 $6.079"
   expect "{tax.at_most(constant("$5.125"))} {tax.plus(constant("$1"))}" == "≈ $5.13 ≈ $7.08"
   expect "{tax.rounded(2, :down)}" == "$6.07"
+}
+
+// Returns each step as "name = numbers = result", once the reader has checked it.
+fn steps(answers: [Quantity]) -> List<Text> {
+  explanation = explain_all(answers)
+  _ = check_explanation("{explanation}")
+  explanation.steps.map(step => {
+    step.name + step.lines.last_items(2).map(line => " {line.sign.symbol} {line.text}").join("")
+  })
+}
+
+fn share() -> Quantity {
+  input("bill", "$10").divided_by(constant("3")).named("share")
+}
+
+test "a result is rounded to the cent, and marked if that isn't exact" {
+  expect steps([share()]) == ["share = $10.00 ÷ 3 ≈ $3.33"]
+
+  total = input("subtotal", "$73.68").plus(exact_tax().named("tax")).named("total")
+  expect steps([total]) == ["tax = $73.68 × 8.25% ≈ $6.08", "total ≈ $73.68 + $6.08 ≈ $79.76"]
+  expect total.value() == constant("79.7586").value()
+}
+
+test "an amount that's about to be rounded keeps its places" {
+  (places, words, tax) =
+    each((2, "2 places", "$6.08"), (0, "a whole number", "$6.00"), (3, "3 places", "$6.079"))
+  expect steps([exact_tax().rounded(places, :half_up).named("tax")]) == [
+    "tax before rounding = $73.68 × 8.25% = $6.0786",
+    "tax = $6.0786, rounded to {words} (halves away from zero) = {tax}",
+  ]
+}
+
+test "an amount that's about to be rounded has at least two places" {
+  expect ["$7.5", "$7.500"].flat_map(fee => steps([input("fee", fee).rounded(0, :up)])) == [
+    "answer = $7.50, rounded to a whole number (away from zero) = $8.00",
+    "answer = $7.500, rounded to a whole number (away from zero) = $8.00",
+  ]
+}
+
+test "an amount keeps the places that it was rounded to where it's used" {
+  tax = exact_tax().rounded(3, :half_up).named("tax")
+  expect steps([tax.plus(constant("$1"))])[2] == "answer = $6.079 + $1.00 ≈ $7.08"
+}
+
+test "money gets more places where two wouldn't check by hand" {
+  expect steps([share().times(from_int(3))])
+    == ["share = $10.00 ÷ 3 ≈ $3.333", "answer ≈ $3.333 × 3 ≈ $10.00"]
+  expect steps([share().times(from_int(4))])[1] == "answer ≈ $3.333 × 4 ≈ $13.33"
+  expect steps([share().divided_by(from_int(2))])[1] == "answer ≈ $3.33 ÷ 2 ≈ $1.67"
+}
+
+test "less than half a cent isn't divided by as if it were nothing" {
+  cost = over("$1", "400").named("cost")
+  expect steps([cost]) == ["cost = $1.00 ÷ 400 ≈ $0.00"]
+  expect steps([constant("$5").divided_by(cost)])[1] == "answer = $5.00 ÷ $0.0025 = 2000"
+}
+
+test "money gets more places where two wouldn't show that a cap applies" {
+  expect steps([share().at_most(constant("$3.33"))])[1]
+    == "answer ≈ $3.333, capped at $3.33 = $3.33"
+}
+
+test "places that one amount needs don't reach an equal one" {
+  paid = share().at_most(constant("$5")).named("paid")
+  ratio = over("10", "3").named("ratio")
+  expect steps([paid, ratio, share().times(from_int(1000))]) == [
+    "share = $10.00 ÷ 3 ≈ $3.33333",
+    "paid ≈ $3.33333, capped at $5.00 ≈ $3.33",
+    "ratio = 10 ÷ 3 ≈ 3.333",
+    "answer 3 ≈ $3.33333 × 1000 ≈ $3,333.33",
+  ]
+}
+
+test "half a cent is rounded away from zero if the step can check that way" {
+  expect steps([over("-$0.25", "2")]) == ["answer = (-$0.25) ÷ 2 ≈ -$0.13"]
+  expect steps([over("1", "14").named("part").times(constant("$1.75"))])[1]
+    == "answer ≈ 0.07143 × $1.75 ≈ $0.13"
+}
+
+// No number of 3s would bring 0.333… × 0.375 up to 0.125.
+test "half a cent shows its third place if the step can't" {
+  fee = over("$1", "3").named("third").times(constant("0.375")).named("fee")
+  expect steps([fee.plus(constant("$1"))])[1..]
+    == ["fee ≈ $0.333 × 0.375 ≈ $0.125", "answer = $0.125 + $1.00 ≈ $1.13"]
 }
