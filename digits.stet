@@ -28,13 +28,37 @@ const max_carried_digits = 15
 // don't reach it.
 const max_digits_for_tie = 15
 
-// Returns the numbers of each step, or none for an input.
-internal fn choose_digits(drafts: [Draft]) -> List<Working?> {
-  claim result.size == drafts.size
-    and every at, draft in drafts { is_working_of(result[at], draft) }
+// What's displayed for an input, or for a step.
+internal type Numbers = given(Figure) | worked(Working)
+
+internal fn choose_digits(drafts: [Draft]) -> List<Numbers> {
+  claim result.size == drafts.size and every at, draft in drafts { result[at].are_for(draft) }
 
   wanted = settle(drafts)
-  drafts.map(draft => draft.formula.map(formula => search(draft, formula, wanted)))
+  drafts.map(draft => match draft.formula {
+    some(formula) => Numbers.worked(search(draft, formula, wanted))
+    none => Numbers.given(given_figure(draft.node, wanted))
+  })
+}
+
+spec fn Numbers.are_for(self, draft: Draft) -> Bool {
+  match self {
+    :given(shown) => draft.formula is none and is_figure_of(shown, draft.node)
+    :worked(working) => is_working_of(working, draft)
+  }
+}
+
+// No digit of an input is wrong, and only money is ever rounded.
+internal spec fn is_figure_of(shown: Figure, input: Node) -> Bool {
+  shown.is_rounding_of(input.exact, :half_up)
+    and (input.measure.unit.is_money() or shown.ratio().equals(input.exact.ratio()))
+}
+
+fn given_figure(input: Node, wanted: Wanted) -> Figure {
+  claim if input.kind is :input(_) { is_figure_of(result, input) }
+
+  places = if wanted.is_in_cents(input) { wanted.places_of(input) } else { input.filled_places() }
+  Figure.of(input.exact, places)
 }
 
 // More digits for one step can upset another that shows the same value, so that one is searched
@@ -112,9 +136,8 @@ fn Wanted.at_first(drafts: [Draft]) -> Wanted {
   wanted
 }
 
-// An input or a constant is still shown in full, since its line can't be marked approximate.
 fn Wanted.is_in_cents(self, node: Node) -> Bool {
-  node.is_in_cents() and not @in_full.has(node.digest) and not node.operands.is_empty()
+  node.is_in_cents() and not @in_full.has(node.digest)
 }
 
 fn Wanted.key_of(self, node: Node) -> Key {

@@ -20,6 +20,20 @@ const measured_numbers: List<List<Text>> = [
   ["$3", "$0", "$1", "-$1,250.00", "$0.07", "$999.9995", "0", "1", "3", "15%"],
   ["$85.00/h", "1 h", "0 h", "3 h", "$7", "4/h", "0", "1.0", "0%"],
   ["$1.08/€", "€7,000", "-£3 kW", "3 $·¥", "1 m^2", "6 h·kW/day/m", "0.0", "1"],
+  ["$10", "$0.125", "-$0.375", "$0.004", "$2.71498", "$7.500", "3", "0.375", "8.25%"],
+]
+
+// Each is how an input or a constant may be shown, and how it was written.
+const shortened: List<(Text, Text)> = [
+  ("$1,000.00", "$999.9995"),
+  ("$1,000.000", "$999.9995"),
+  ("$0.13", "$0.125"),
+  ("-$0.38", "-$0.375"),
+  ("$0.00", "$0.004"),
+  ("$2.71", "$2.71498"),
+  ("$2.715", "$2.71498"),
+  ("$2.7150", "$2.71498"),
+  ("$7.50", "$7.500"),
 ]
 
 // Each is a name as it's given and as it should be printed, with a number in place of the #.
@@ -167,7 +181,8 @@ fn check_moves(moves: [Move], spacing: Int, given: [Text] = numbers, percents: [
     answers.push(run.named(pair, label(moves.size + at, moves.size + at)))
   }
 
-  known = check_explanation("{explain_all(answers.map(answer => answer.quantity))}")
+  written = Map.of_pairs(shortened.filter(pair => given.has(pair.1)))
+  known = check_explanation("{explain_all(answers.map(answer => answer.quantity))}", written)
   run.history.check_mentions(answers.map(answer => answer.at), known)
 }
 

@@ -171,3 +171,31 @@ test "half a cent shows its third place if the step can't" {
   expect steps([fee.plus(constant("$1"))])[1..]
     == ["fee ≈ $0.333 × 0.375 ≈ $0.125", "answer = $0.125 + $1.00 ≈ $1.13"]
 }
+
+test "an input or a constant that's rounded to the cent doesn't get an equals sign" {
+  total = input("fee", "$0.125").plus(input("postage", "$7.500")).plus(constant("$1.001"))
+  expect total.explain().inputs == [
+    Input { name: "fee", number: "$0.13", sign: :approximately },
+    Input { name: "postage", number: "$7.50", sign: :equals },
+  ]
+
+  expect "{total.explain()}" == """
+    fee ≈ $0.13
+    postage = $7.50
+
+    answer ≈ fee + postage + $1.00
+           ≈ $0.13 + $7.50 + $1.00
+           ≈ $8.63
+    """
+}
+
+test "an input or a constant shows the places that a step needs" {
+  expect "{input("price", "$0.1250").times(from_int(1000)).minus(constant("$5")).explain()}" == """
+    price = $0.125
+
+    answer = price × 1000 - $5.00
+           = $0.125 × 1000 - $5.00
+           = $120.00
+    """
+  expect steps([constant("$0.125").times(from_int(2))]) == ["answer = $0.125 × 2 = $0.25"]
+}

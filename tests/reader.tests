@@ -13,31 +13,39 @@ pub data Known {
   operations: List<Text>,
 }
 
-// Returns what each name comes to. The names are masked.
-pub fn check_explanation(text: Str) -> Map<Text, Known> {
+// Returns what each name comes to. The names are masked. The text alone doesn't say what an input
+// or a constant was before it was cut to the cent, so `written` does, for each way it may be shown.
+pub fn check_explanation(text: Str, written: Map<Text, Text> = Map()) -> Map<Text, Known> {
   var known = Map<Text, Known>()
   for paragraph in masked(text).split_text("\n\n") {
     rows = paragraph.lines()
     if rows.size > 1 and rows[1].starts_with(" ") {
-      check_step(rows, edit known)
+      check_step(rows, written, edit known)
       continue
     }
 
     for row in rows {
-      [name, number] = row.split_text(" = ").list() else panic("not an input: {row}")
-      expect not known.has(name)
-      check_given_back(number)
-      known[name] = Known {
-        exact: number_in(number),
-        shown: number,
-        terms: [number],
-        operations: [],
-      }
+      (name, sign, number) = cut_at_sign(row)
+      as_written = written.get(number) else number
+      exact = number_in(as_written)
+      expect not known.has(name) and sign == sign_for(number_in(number) == exact)
+      check_figure(number, exact)
+      known[name] = Known { exact, shown: number, terms: [as_written], operations: [] }
     }
   }
 
   for name in known.keys() { check_name(name) }
   known
+}
+
+fn cut_at_sign(row: Str) -> (Str, Text, Str) {
+  sign = sign_for(row.contains(" = "))
+  [name, rest] = row.split_text(" {sign} ").list() else panic("not a name and a sign: {row}")
+  (name, sign, rest)
+}
+
+fn sign_for(is_exact: Bool) -> Text {
+  if is_exact { "=" } else { "≈" }
 }
 
 // A person sees no invisible characters, and needs no spaces to see a sum. To them too, a name that
@@ -117,15 +125,15 @@ test masked {
 
 fn number_in(text: Str) -> Measured { read_measured(text) else panic("not a number: {text}") }
 
-fn check_step(rows: [Str], edit known: Map<Text, Known>) {
+fn check_step(rows: [Str], written: Map<Text, Text>, edit known: Map<Text, Known>) {
   notes = rows.filter(row => row.starts_with("  Th")).map(row => row.trim())
-  [name, formula] = rows[0].split_text(" = ").list() else panic("not a formula: {rows[0]}")
+  (name, formula_sign, formula) = cut_at_sign(rows[0])
   lines = rows[1..rows.size - notes.size].map(row => row.trim().cut(' '))
   (sign, last) = lines[lines.size - 1]
   answer = last else panic("a line has a sign and some text")
   (numbers_sign, numbers) = match lines {
     [(first_sign, some(first)), _] => (first_sign, first)
-    else => if known.has(formula) { (sign, answer) } else { ("=", formula) }
+    else => if known.has(formula) { (sign, answer) } else { (formula_sign[..], formula) }
   }
 
   // No line or note is repeated.
@@ -135,17 +143,25 @@ fn check_step(rows: [Str], edit known: Map<Text, Known>) {
   // Every name was explained before this step, and this one wasn't.
   var names = List<Text>(), figures = List<Text>()
   shown = number_in(answer)
-  exact = evaluate(formula, known, edit names).shown_like(shown)
-  by_hand = evaluate(numbers, Map(), edit figures).shown_like(shown)
+  exact = evaluate(
+    formula,
+    term => known.get(term)?.exact else number_in(written.get(term) else term),
+    edit names,
+  ).shown_like(shown)
+  by_hand = evaluate(numbers, term => number_in(term), edit figures).shown_like(shown)
   expect not known.has(name) and names.size == figures.size
   expect names.size <= 12 and operations_in(numbers) == operations_in(formula)
 
   // Each number is its name's true value to the places shown, and looks as it did above.
-  var are_all_exact = true
+  var are_all_exact = true, are_constants_exact = true
   for at, used in names {
-    value = known.get(used)?.exact else number_in(used)
+    value = known.get(used)?.exact else number_in(written.get(used) else used)
     check_figure(figures[at], value)
-    if number_in(figures[at]) != value { are_all_exact = false }
+    if number_in(figures[at]) != value {
+      are_all_exact = false
+      if not known.has(used) { are_constants_exact = false }
+    }
+
     is_longer = notes.has("This step needs more digits of {used} than are shown above.")
     above = known.get(used)?.shown else used
     expect if is_longer {
@@ -159,8 +175,8 @@ fn check_step(rows: [Str], edit known: Map<Text, Known>) {
 
   check_figure(answer, exact)
   expect shown == by_hand.rounded(places_shown(answer), :half_up)
-  expect numbers_sign == if are_all_exact { "=" } else { "≈" }
-  expect sign == if shown == by_hand and shown == exact { "=" } else { "≈" }
+  expect formula_sign == sign_for(are_constants_exact) and numbers_sign == sign_for(are_all_exact)
+  expect sign == sign_for(shown == by_hand and shown == exact)
   if formula.cut_text(", ").1 is some(words) and words.starts_with("rounded") {
     expect sign == "="
     expect are_all_exact or places_shown(figures[0]) >= rounding_in(words).0 + 2
@@ -168,7 +184,8 @@ fn check_step(rows: [Str], edit known: Map<Text, Known>) {
 
   if formula.contains(", capped") { expect notes[0] == verdict("cap", 1, names, figures) }
   if formula.contains(", with a") { expect notes[0] == verdict("minimum", -1, names, figures) }
-  known[name] = Known { exact, shown: answer, terms: names, operations: operations_in(formula) }
+  terms = names.map(term => Text(written.get(term) else term))
+  known[name] = Known { exact, shown: answer, terms, operations: operations_in(formula) }
 }
 
 // Any result may have been asked for as a percent. The model knows whether it was.
@@ -203,16 +220,16 @@ fn verdict(limit: Str, beyond: Int, names: [Text], figures: [Text]) -> Text {
 }
 
 // Works out a line, and adds the names and numbers that it uses to `terms`.
-fn evaluate(line: Str, known: Map<Text, Known>, edit terms: List<Text>) -> Measured {
+fn evaluate(line: Str, value_of: fn(Str) -> Measured, edit terms: List<Text>) -> Measured {
   (first, rest) = line.cut_text(", ")
-  amount = arithmetic(first, known, edit terms)
+  amount = arithmetic(first, value_of, edit terms)
   words = rest else return amount
   if words.strip_prefix("capped at ") is some(cap) {
-    return work_out(amount, "cap", arithmetic(cap, known, edit terms))
+    return work_out(amount, "cap", arithmetic(cap, value_of, edit terms))
   }
 
   if words.strip_prefix("with a minimum of ") is some(minimum) {
-    return work_out(amount, "minimum", arithmetic(minimum, known, edit terms))
+    return work_out(amount, "minimum", arithmetic(minimum, value_of, edit terms))
   }
 
   (places, rounding) = rounding_in(words)
@@ -241,25 +258,28 @@ fn rounding_in(words: Str) -> (Size, Round) {
 }
 
 // Splits at the last of the weakest operators that's outside parentheses.
-fn arithmetic(text: Str, known: Map<Text, Known>, edit terms: List<Text>) -> Measured {
+fn arithmetic(text: Str, value_of: fn(Str) -> Measured, edit terms: List<Text>) -> Measured {
   words = text.split(' ').list()
   for symbols in [["+", "-"], ["×", "÷"]] {
     var depth = 0
     for at, word in reverse words {
       depth += word.count(")") - word.count("(")
       if depth == 0 and symbols.has(word) {
-        left = arithmetic(words[..at].join(" "), known, edit terms)
+        left = arithmetic(words[..at].join(" "), value_of, edit terms)
         right = words[at + 1..].join(" ")
         if word == "÷" and (right.contains("/") or right.contains("·")) {
           expect right.starts_with("(")
         }
 
-        return work_out(left, word, arithmetic(right, known, edit terms))
+        return work_out(left, word, arithmetic(right, value_of, edit terms))
       }
     }
   }
 
-  if text.starts_with("(") { return arithmetic(text[1..text.size - 1], known, edit terms) }
+  if text.starts_with("(") {
+    return arithmetic(text[1..text.size - 1], value_of, edit terms)
+  }
+
   terms.push(text)
-  known.get(text)?.exact else read_measured(text) else panic("{text} hasn't been explained")
+  value_of(text)
 }
