@@ -202,13 +202,17 @@ fn fitted(node: Node, wanted: Size) -> Size {
   max(node.filled_places(), places)
 }
 
-// Returns numbers for a step that check by hand.
+// Returns numbers for a step that check by hand. Money's result may need more places than its cents
+// for that, or so as not to read "capped at $0.125 ≈ $0.13".
 fn search(draft: Draft, formula: Formula, wanted: Wanted) -> Working {
   claim if draft.formula == formula { is_working_of(result, draft) }
 
   var answer_places = wanted.places_of(draft.node)
   loop {
-    if add_digits(draft, formula, wanted, answer_places) is some(working) { return working }
+    if add_digits(draft, formula, wanted, answer_places) is some(working) {
+      if not draft.node.measure.unit.is_money() or working.keeps_to_limit() { return working }
+    }
+
     answer_places += 1
   }
 }

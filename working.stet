@@ -53,6 +53,12 @@ internal fn Working.check(
   Working { formula, operands, answer, figures, answer_figure, by_hand }
 }
 
+// Whether the displayed answer is within the displayed cap or minimum, if there is one.
+internal fn Working.keeps_to_limit(self) -> Bool {
+  :limited(limit) = @formula else return true
+  @answer_figure.compare(@figures[1]) != if limit == :cap { 1 } else { -1 }
+}
+
 // Whether an equals sign may lead from the formula to its displayed operands.
 internal fn Working.are_operands_exact(self) -> Bool {
   claim result == every at, operand in @operands { @figures[at].ratio().equals(operand.ratio()) }

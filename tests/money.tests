@@ -199,3 +199,14 @@ test "an input or a constant shows the places that a step needs" {
     """
   expect steps([constant("$0.125").times(from_int(2))]) == ["answer = $0.125 × 2 = $0.25"]
 }
+
+test "a result is never displayed beyond its cap or its minimum" {
+  expect steps([input("fee", "$0.126").at_most(constant("$0.125"))])
+    == ["answer = $0.126, capped at $0.125 = $0.125"]
+  expect steps([input("fee", "$0.123").at_least(constant("$0.124"))])
+    == ["answer = $0.123, with a minimum of $0.124 = $0.124"]
+  expect steps([input("fee", "$0.126").at_most(constant("$0.127"))])
+    == ["answer = $0.126, capped at $0.127 = $0.126"]
+  expect steps([input("fee", "$0.124").at_most(constant("$0.123"))])
+    == ["answer = $0.124, capped at $0.123 ≈ $0.12"]
+}

@@ -182,8 +182,12 @@ fn check_step(rows: [Str], written: Map<Text, Text>, edit known: Map<Text, Known
     expect are_all_exact or places_shown(figures[0]) >= rounding_in(words).0 + 2
   }
 
-  if formula.contains(", capped") { expect notes[0] == verdict("cap", 1, names, figures) }
-  if formula.contains(", with a") { expect notes[0] == verdict("minimum", -1, names, figures) }
+  for (words, limit, beyond) in [(", capped", "cap", 1), (", with a", "minimum", -1)] {
+    if not formula.contains(words) { continue }
+    expect notes[0] == verdict(limit, beyond, names, figures)
+    expect order(shown.number, number_in(figures[1]).number) != beyond
+  }
+
   terms = names.map(term => Text(written.get(term) else term))
   known[name] = Known { exact, shown: answer, terms, operations: operations_in(formula) }
 }
