@@ -24,9 +24,8 @@ const places_before_rounding = 2
 // back up to this many significant digits, and beyond that the step just shows the digits itself.
 const max_carried_digits = 15
 
-// A result that's displayed at a tie gets another place if this many more digits of its operands
-// don't reach it.
-const max_digits_for_tie = 15
+// To keep money to the cent, a step tries this many more digits of its operands.
+const max_tried_digits = 15
 
 // What's displayed for an input, or for a step.
 internal type Numbers = given(Figure) | worked(Working)
@@ -209,7 +208,10 @@ fn search(draft: Draft, formula: Formula, wanted: Wanted) -> Working {
 
   var answer_places = wanted.places_of(draft.node)
   loop {
-    if add_digits(draft, formula, wanted, answer_places) is some(working) {
+    found = add_digits(draft, formula, wanted, answer_places, holds_cents: true)
+      else add_digits(draft, formula, wanted, answer_places, holds_cents: false)
+        .map(working => trimmed(working, draft, wanted))
+    if found is some(working) {
       if not draft.node.measure.unit.is_money() or working.keeps_to_limit() { return working }
     }
 
@@ -219,9 +221,15 @@ fn search(draft: Draft, formula: Formula, wanted: Wanted) -> Working {
 
 // Adds digits to a step's least precise operands until it checks by hand. That ends, because the
 // displayed operands close in on the true ones, and a true value that lies on a boundary of
-// rounding has a last digit, so it's eventually displayed exactly. The exception is money that's
-// displayed at a tie, as $0.125 is by $0.13, and then this may give up and return none.
-fn add_digits(draft: Draft, formula: Formula, wanted: Wanted, answer_places: Size) -> Working? {
+// rounding has a last digit, so it's eventually displayed exactly. But this may give up and return
+// none if money is displayed at a tie, as $0.125 is by $0.13, or is held to the places that it has.
+fn add_digits(
+  draft: Draft,
+  formula: Formula,
+  wanted: Wanted,
+  answer_places: Size,
+  holds_cents: Bool,
+) -> Working? {
   claim if draft.formula == formula and result is not none { is_working_of(result, draft) }
 
   values = draft.operands.map(operand => operand.node.exact)
@@ -231,13 +239,19 @@ fn add_digits(draft: Draft, formula: Formula, wanted: Wanted, answer_places: Siz
       return working
     }
 
-    if added >= max_digits_for_tie and is_tie(draft.node.exact, answer_places) { return none }
-
-    var precisions = Map<Size, Int>()
+    var precisions = Map<Size, Int>(), is_any_held = false
     for at, value in values {
       shown = Figure.of(value, places[at])
-      if not shown.is_exactly(value) { precisions[at] = precision(shown, formula) }
+      if shown.is_exactly(value) { continue }
+      if holds_cents and wanted.is_in_cents(draft.operands[at].node) {
+        is_any_held = true
+      } else {
+        precisions[at] = precision(shown, formula)
+      }
     }
+
+    is_spent = precisions.is_empty() or added >= max_tried_digits
+    if is_spent and (is_any_held or is_tie(draft.node.exact, answer_places)) { return none }
 
     // The stride grows, for the rare step that needs thousands of digits.
     stride = 1 + added / 16
@@ -250,6 +264,28 @@ fn add_digits(draft: Draft, formula: Formula, wanted: Wanted, answer_places: Siz
 
     added += stride
   }
+}
+
+// Takes back the places of each amount of money that the step checks without. Equal amounts go
+// together, so that three thirds don't read as $3.33 + $3.333 + $3.333.
+fn trimmed(working: Working, draft: Draft, wanted: Wanted) -> Working {
+  claim if is_working_of(working, draft) { is_working_of(result, draft) }
+
+  var best = working
+  for amount in working.operands {
+    var places = best.figures.map(shown => shown.places)
+    for at, operand in draft.operands {
+      if operand.node.exact == amount and wanted.is_in_cents(operand.node) {
+        places[at] = wanted.places_of(operand.node)
+      }
+    }
+
+    best = Working.check(
+      best.formula, best.operands, places, best.answer, best.answer_figure.places,
+    ) else continue
+  }
+
+  best
 }
 
 fn is_tie(value: Fraction, places: Size) -> Bool {

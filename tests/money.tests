@@ -1,4 +1,5 @@
 import showwork { Input, Quantity, constant, explain_all, from_int, from_int_in, input, sum }
+import ./measured { combine, places_shown }
 import ./reader { check_explanation }
 
 type Usd = Decimal(2)
@@ -201,12 +202,50 @@ test "an input or a constant shows the places that a step needs" {
 }
 
 test "a result is never displayed beyond its cap or its minimum" {
-  expect steps([input("fee", "$0.126").at_most(constant("$0.125"))])
-    == ["answer = $0.126, capped at $0.125 = $0.125"]
-  expect steps([input("fee", "$0.123").at_least(constant("$0.124"))])
-    == ["answer = $0.123, with a minimum of $0.124 = $0.124"]
-  expect steps([input("fee", "$0.126").at_most(constant("$0.127"))])
-    == ["answer = $0.126, capped at $0.127 = $0.126"]
-  expect steps([input("fee", "$0.124").at_most(constant("$0.123"))])
-    == ["answer = $0.124, capped at $0.123 ≈ $0.12"]
+  fee = over("$0.63", "5").named("fee")  // This is $0.126.
+  expect steps([fee.at_most(constant("$0.125"))])[1] == "answer ≈ $0.13, capped at $0.125 = $0.125"
+  expect steps([fee.at_least(over("$0.67", "5")), over("$0.67", "5").rounded(2, :up)])[2]
+    == "answer 1 ≈ $0.13, with a minimum of $0.134 = $0.134"
+  expect steps([fee.at_most(constant("$0.127")), constant("$0.127").times(from_int(10))])[1]
+    == "answer 1 = $0.126, capped at $0.127 = $0.126"
+}
+
+test "a result that's within its limit is still shown to the cent" {
+  expect steps([over("$0.99", "8").at_most(over("$0.61", "5"))])[2]
+    == "answer ≈ $0.124, capped at $0.12 ≈ $0.12"
+}
+
+// $7.667 × 1.667 would check too.
+test "a step's other numbers get more digits before its money does" {
+  expect steps([over("$23", "3").named("fee").times(over("5", "3").named("factor"))])[2]
+    == "answer ≈ $7.67 × 1.6667 ≈ $12.78"
+}
+
+test "only the amounts that a step can't do without get more places" {
+  fee = over("$20", "3").named("fee")
+  expect steps([share().times(from_int(100)).plus(fee)])[2]
+    == "answer ≈ $3.3333 × 100 + $6.67 = $340.00"
+  expect steps([sum(["a", "b", "c"].map(name => share().named(name)))]).last()
+    == "answer ≈ $3.333 + $3.333 + $3.333 ≈ $10.00"
+}
+
+data Share { cents: i16, ways: u8 }
+
+test "money has two places whenever its step checks by hand with two" (
+  shares: [Share; 3],
+  count: u8,
+) {
+  [a, b, c] = List.filled_by(3, at => {
+    whole = from_int_in(shares[at].cents, "€").divided_by(from_int(100))
+    whole.divided_by(from_int(1 + Int(shares[at].ways) % 8)).named("x{at}")
+  }) else never
+
+  times = 1 + Int(count) % 3
+  total = a.times(input("count", "{times}")).plus(b).minus(c).named("total")
+  known = check_explanation("{total.explain()}")
+  in_cents = ["x0", "x1", "x2", "total"].map(name => known[name].exact.rounded(2, :half_up))
+  product = combine(in_cents[0], "×", known["count"].exact) else panic("any two multiply")
+  by_hand = combine(product, "+", in_cents[1]).map(both => combine(both, "-", in_cents[2]))
+  expect ["x0", "x1", "x2", "total"].all(name => places_shown(known[name].shown) == 2)
+    == (by_hand == in_cents[3])
 }
