@@ -129,6 +129,13 @@ fn Wanted.at_first(drafts: [Draft]) -> Wanted {
       amount = draft.operands[0].node
       _ = wanted.raise(:value(amount.exact), places + places_before_rounding)
       wanted.in_full.add(amount.digest)
+
+      // The result may only be the rounded amount by way of something trivial, as in a sum of one.
+      if places > cent_places { wanted.in_full.add(draft.node.digest) }
+    }
+
+    for operand in draft.operands {
+      if operand.keeps_places { wanted.in_full.add(operand.node.digest) }
     }
   }
 

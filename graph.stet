@@ -8,7 +8,9 @@ import ./node { Digest, Node }
 // An entry's position in the list that `flatten` returns.
 internal type Id = Size
 
-internal data Entry { node: Frozen<Node>, operands: List<Id> }
+// `keeps_places` says that it stands in for money that was rounded to over two places, by a
+// rounding that was left out.
+internal data Entry { node: Frozen<Node>, operands: List<Id>, keeps_places: Bool = false }
 
 // Whether each of this entry's operands is one of the first `count` entries, and has the value and
 // the unit that the operation was given.
@@ -61,6 +63,7 @@ internal fn flatten(answers: [Frozen<Node>]) -> List<Entry> fails DuplicateName 
     entry = Entry { node, operands: node.operands.map(operand => id_of(operand, ids, entries)) }
     if entry.unchanged_operand(entries) is some(id) {
       ids[node.digest] = id
+      if node.is_finely_rounded { entries[id].keeps_places = true }
     } else {
       ids[node.digest] = entries.size
       entries.push(entry)

@@ -14,7 +14,7 @@ import ./unit { Unit }
 const max_numbers = 12
 
 // `step` is the position of the step that explains this operand. A constant has none.
-internal data Operand { node: Frozen<Node>, step: Size? }
+internal data Operand { node: Frozen<Node>, step: Size?, keeps_places: Bool }
 
 // A step whose digits are yet to be chosen. An input has no formula.
 internal type Draft {
@@ -66,7 +66,8 @@ internal fn outline(entries: [Entry]) -> List<Draft> {
     formula = formula_of(entry, entries, has_step, edit used)
     operands = used.map(each => {
       node = entries[each].node
-      Operand { node, step: if node.kind is :constant { none } else { positions[each] } }
+      step = if node.kind is :constant { none } else { positions[each] }
+      Operand { node, step, keeps_places: entries[each].keeps_places }
     })
 
     prove operands.map(operand => operand.node.exact.ratio()) == values_of(used, entries)

@@ -131,6 +131,17 @@ test "an amount keeps the places that it was rounded to where it's used" {
   expect steps([tax.plus(constant("$1"))])[2] == "answer = $6.079 + $1.00 ≈ $7.08"
 }
 
+test "an amount keeps its places even if rounding to them changed nothing" {
+  (a, b) = (input("a", "$1.231").rounded(3, :up), input("b", "$2.341").rounded(3, :up))
+  expect steps([each(a.plus(b), sum([a, b]))]) == ["answer = $1.231 + $2.341 ≈ $3.57"]
+  expect steps([exact_tax().rounded(4, :up).named("tax")]) == ["tax = $73.68 × 8.25% = $6.0786"]
+}
+
+test "a step that rounds to three places shows them, though its result is a sum of one" {
+  expect steps([sum([exact_tax().rounded(3, :up)])])[1]
+    == "answer = $6.0786, rounded to 3 places (away from zero) = $6.079"
+}
+
 test "money gets more places where two wouldn't check by hand" {
   expect steps([share().times(from_int(3))])
     == ["share = $10.00 ÷ 3 ≈ $3.333", "answer ≈ $3.333 × 3 ≈ $10.00"]
