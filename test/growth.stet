@@ -13,7 +13,7 @@ type Partner = previous | first | halfway_back
 // The order that the results are explained in.
 type Order = forward | backward | shuffled
 
-data Shape { link: Link, partner: Partner, order: Order }
+data Shape { link: Link, partner: Partner, order: Order, is_money: Bool }
 
 fn Link.join(self, a: Quantity, b: Quantity) -> Quantity {
   match self {
@@ -34,8 +34,9 @@ fn Partner.of(self, at: Size) -> Size {
 }
 
 fn Shape.results(self, count: Size) -> List<Quantity> {
+  sign = if @is_money { "$" } else { "" }
   thirds = List.filled_by(count, at => {
-    input("count {at}", "{1 + 3 * at}").divided_by(from_int(3)).named("third {at}")
+    input("count {at}", "{sign}{1 + 3 * at}").divided_by(from_int(3)).named("third {at}")
   })
 
   // This one needs many digits of the first third.
@@ -78,8 +79,10 @@ fn main() {
   for link in Link.all {
     for partner in Partner.all {
       for order in Order.all {
-        shape = Shape { link, partner, order }
-        if not shape.scales() { slow.push(shape) }
+        for is_money in [false, true] {
+          shape = Shape { link, partner, order, is_money }
+          if not shape.scales() { slow.push(shape) }
+        }
       }
     }
   }

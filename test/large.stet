@@ -21,6 +21,17 @@ fn long_timesheet() {
   check(sum(charges).times(input("tax rate", "8.25%")), 10_000, "= $8,765,625,000.00")
 }
 
+// Every share has the same value, and needs more than its cents. Every fee is half a cent that its
+// share can't reach.
+fn equal_shares() {
+  shares = List.filled_by(30_000, n => {
+    input("bill {n}", "$1").divided_by(from_int(3)).named("share {n}")
+  })
+
+  fees = List.filled_by(shares.size, n => shares[n].times(constant("0.375")).named("fee {n}"))
+  check(sum(fees), 62_728, "= $3,750.00")
+}
+
 fn deep_nesting() {
   var nested = input("x", "0")
   for _ in 0..200_000 { nested = from_int(1).minus(nested) }
@@ -55,6 +66,7 @@ fn daily_interest() {
 fn main() {
   long_invoice()
   long_timesheet()
+  equal_shares()
   deep_nesting()
   running_maximum()
   daily_interest()
