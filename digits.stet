@@ -56,6 +56,7 @@ internal spec fn is_figure_of(shown: Figure, input: Node) -> Bool {
 fn given_figure(input: Node, wanted: Wanted) -> Figure {
   claim if input.kind is :input(_) { is_figure_of(result, input) }
 
+  proof figure.fits_in_more(input.exact, input.min_places, input.filled_places())
   places = if wanted.is_in_cents(input) { wanted.places_of(input) } else { input.filled_places() }
   Figure.of(input.exact, places)
 }
@@ -106,6 +107,8 @@ internal spec fn is_working_of(numbers: Working?, draft: Draft) -> Bool {
 // Returns the figure for a number that no later step depends on.
 internal fn usual_figure(node: Node) -> Figure {
   claim result.is_rounding_of(node.exact, :half_up)
+  claim if node.is_in_cents() { result.places == 2 }
+  claim if node.measure.unit.has_cents() { result.places >= 2 }
 
   Figure.of(
     node.exact,
@@ -212,6 +215,7 @@ fn fitted(node: Node, wanted: Size) -> Size {
 // for that, or so as not to read "capped at $0.125 ≈ $0.13".
 fn search(draft: Draft, formula: Formula, wanted: Wanted) -> Working {
   claim if draft.formula == formula { is_working_of(result, draft) }
+  claim if draft.node.measure.unit.is_money() { result.keeps_to_limit() }
 
   var answer_places = wanted.places_of(draft.node)
   loop {
@@ -287,9 +291,10 @@ fn trimmed(working: Working, draft: Draft, wanted: Wanted) -> Working {
       }
     }
 
-    best = Working.check(
-      best.formula, best.operands, places, best.answer, best.answer_figure.places,
-    ) else continue
+    shorter = Working.check(
+      working.formula, working.operands, places, working.answer, working.answer_figure.places,
+    )
+    if shorter is some(checked) { best = checked }
   }
 
   best

@@ -25,6 +25,21 @@ internal spec fn fits_in(value: Fraction, places: Size) -> Bool {
   value.numerator.value() * big.power(10, places) % value.denominator.value() == 0
 }
 
+// Zeros can be added to a figure that's exact.
+internal proof fn fits_in_more(value: Fraction, fewer: Size, more: Size) {
+  require fewer <= more
+  claim if fits_in(value, fewer) { fits_in(value, more) }
+  decreases more
+
+  if fewer < more and fits_in(value, fewer) {
+    fits_in_more(value, fewer, more - 1)
+    scaled = value.numerator.value() * big.power(10, more - 1)
+    bottom = value.denominator.value()
+    prove value.numerator.value() * big.power(10, more) == 10 * (scaled / bottom) * bottom
+    exact_division(10 * scaled, bottom, 10 * (scaled / bottom))
+  }
+}
+
 // Whether the text has only digits, apart from one point at most and a sign at its start.
 internal spec fn is_plain_decimal(text: [u8]) -> Bool {
   text.any(c => c.is_digit())

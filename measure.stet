@@ -55,7 +55,7 @@ internal spec fn has_percent_sign(text: [u8]) -> Bool {
   text.get(end_of_digits(text)) == '%'
 }
 
-spec fn bare_places(text: [u8]) -> Int {
+internal spec fn bare_places(text: [u8]) -> Int {
   written_places(decimal_in(text)) + if has_percent_sign(text) { 2 } else { 0 }
 }
 

@@ -66,11 +66,15 @@ pub Quantity is Shown {
   }
 }
 
-// No digit is wrong, and the mark is there just when the number isn't exact.
+// No digit is wrong, the mark is there just when the number isn't exact, and money has its cents.
 spec fn Quantity.is_printed_as(self, text: [u8]) -> Bool {
   is_marked = text.starts_with("≈ ")
   number = if is_marked { text["≈ ".size..] } else { text }
-  is_rounded_text(number, @node.exact) and is_marked != shown_ratio(number).equals(@ratio())
+  places = measure.bare_places(number)
+  is_rounded_text(number, @node.exact)
+    and is_marked != shown_ratio(number).equals(@ratio())
+    and (places == 2 or not @node.is_in_cents())
+    and (places >= 2 or not @node.measure.unit.has_cents())
 }
 
 // Returns a given number, such as "-18.40", "$85.00/h" or "8.25%", with a name.

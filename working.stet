@@ -55,6 +55,10 @@ internal fn Working.check(
 
 // Whether the displayed answer is within the displayed cap or minimum, if there is one.
 internal fn Working.keeps_to_limit(self) -> Bool {
+  claim if @formula is :limited(limit) {
+    result != limit.is_passed(@answer_figure.ratio(), @figures[1].ratio())
+  }
+
   :limited(limit) = @formula else return true
   @answer_figure.compare(@figures[1]) != if limit == :cap { 1 } else { -1 }
 }
