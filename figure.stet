@@ -31,13 +31,7 @@ internal proof fn fits_in_more(value: Fraction, fewer: Size, more: Size) {
   claim if fits_in(value, fewer) { fits_in(value, more) }
   decreases more
 
-  if fewer < more and fits_in(value, fewer) {
-    fits_in_more(value, fewer, more - 1)
-    scaled = value.numerator.value() * big.power(10, more - 1)
-    bottom = value.denominator.value()
-    prove value.numerator.value() * big.power(10, more) == 10 * (scaled / bottom) * bottom
-    exact_division(10 * scaled, bottom, 10 * (scaled / bottom))
-  }
+  if fewer < more and fits_in(value, fewer) { fits_in_more(value, fewer, more - 1) }
 }
 
 // Whether the text has only digits, apart from one point at most and a sign at its start.
