@@ -61,8 +61,9 @@ fn given_figure(input: Node, wanted: Wanted) -> Figure {
   Figure.of(input.exact, places)
 }
 
-// More digits for one step can upset another that shows the same value, so that one is searched
-// again. This ends, since digits are only added, and only up to `max_carried_digits`.
+// More digits for one step can upset another that shows the same number, so that one is searched
+// again. This ends, since digits are only added: to an operand up to `max_carried_digits`, and to a
+// result until it's past a tie, or has as many places as its limit.
 fn settle(drafts: [Draft]) -> Wanted {
   var wanted = Wanted.at_first(drafts), is_waiting = List.filled(drafts.size, true)
   showing = steps_by_key(drafts, wanted)
@@ -97,8 +98,7 @@ fn steps_by_key(drafts: [Draft], wanted: Wanted) -> Map<Key, List<Size>> {
 }
 
 // Whether these numbers are for this step's formula, and for its true operands and result.
-internal spec fn is_working_of(numbers: Working?, draft: Draft) -> Bool {
-  working = numbers else return draft.formula is none
+internal spec fn is_working_of(working: Working, draft: Draft) -> Bool {
   draft.formula == working.formula
     and working.answer == draft.node.exact
     and working.operands == draft.operands.map(operand => operand.node.exact)
@@ -110,10 +110,8 @@ internal fn usual_figure(node: Node) -> Figure {
   claim if node.is_in_cents() { result.places == 2 }
   claim if node.measure.unit.has_cents() { result.places >= 2 }
 
-  Figure.of(
-    node.exact,
-    if node.is_in_cents() { cent_places } else { fitted(node, first_places(node)) },
-  )
+  places = if node.is_in_cents() { cent_places } else { fitted(node, first_places(node)) }
+  Figure.of(node.exact, places)
 }
 
 // Places go by value, so that a number looks the same under each of its names, and after a limit
@@ -241,7 +239,7 @@ fn add_digits(
   answer_places: Size,
   holds_cents: Bool,
 ) -> Working? {
-  claim if draft.formula == formula and result is not none { is_working_of(result, draft) }
+  claim if draft.formula == formula and result is some(found) { is_working_of(found, draft) }
 
   values = draft.operands.map(operand => operand.node.exact)
   var places = draft.operands.map(operand => wanted.places_of(operand.node)), added = 0

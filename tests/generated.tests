@@ -325,8 +325,9 @@ test "a number can gain a place and lose its leading digit" {
 
 test "thirty years of interest that's never rounded checks by hand" {
   rate = input("yearly rate", "0.05").divided_by(constant("12")).named("rate")
-  payment = input("payment", "1342.05")
-  var balance = input("loan", "250000.00")
+  sign = each("", "$")
+  payment = input("payment", "{sign}1342.05")
+  var balance = input("loan", "{sign}250000.00")
   for month in 1..=360 {
     balance = balance.plus(balance.times(rate)).minus(payment).named("balance {month}")
   }
