@@ -60,17 +60,37 @@ A `Quantity` never changes, and carries its own history, so pass it around like 
 | Get its unit | `a.unit()`, such as `"$/h"`, or `""` if it has none, and `a.is_percent()` |
 | Get the explanation | `a.explain()`, or `explain_all([a, b])` for several answers that share steps |
 
-An `Explanation` prints as above. To lay it out yourself, read its `inputs` and `steps`, whose numbers already have their units.
+An `Explanation` prints as above. To lay it out yourself, read its `inputs` and `steps`, whose numbers already have their units and their cents. **Print each input's `sign` between its name and its number,** since it's `≈` for money that was rounded to be shown.
 
 ## Units and percents
 
-Write a number as `-18.40`, `$85.00`, `-$5`, `100 min`, `$85.00/h`, `12 m^2`, `3 h·kW`, `4/day`, `$1.08/€` or `8.25%`. A unit's parts are words, in which case matters, and the money signs `$`, `€`, `£` and `¥`. Only a number with a money sign before its digits may have commas. Any number that's printed can be given back as an input, without its `≈`.
+Write a number as `-18.40`, `$85.00`, `-$5`, `100 min`, `$85.00/h`, `12 m^2`, `3 h·kW`, `4/day`, `$1.08/€` or `8.25%`. A unit's parts are words, in which case matters, and the money signs `$`, `€`, `£` and `¥`. Only a number with a money sign before its digits may have commas. Any number that's printed can be given back as an input, without its `≈`, and has the value that it shows.
 
 - Products and quotients multiply and cancel units, and naming and rounding keep them.
 - No two parts are related, not even `hour` and `hours`. Convert by a factor that the reader sees, such as `60 min/h`.
 - A sum, difference, cap or minimum needs the same unit on both sides, or none on either. The exception is a plain zero, such as `0` or an empty sum, which fits anything. `0%` and `0 h` aren't plain.
 - A percent has no unit. A sum, difference, cap or minimum of two percents is a percent, and so is one that's named or rounded. Other operations give what the bare number would, so `1` plus `8.25%` is `1.0825`.
 - A percent's places are counted as it's shown, so `8.25%` rounded to 1 place is `8.3%`.
+
+## How money is shown
+
+An amount of money is a number whose whole unit is `$`, `€` or `£`. It's shown to the cent, whether it's an input, a constant, a result or printed by itself. That changes no value: a third of `$10` is still 10/3, so call `rounded` on an amount that you mean to charge.
+
+| Number | Shown as | Examples |
+|-|-|-|
+| An amount of money | Two places, filled out with zeros or rounded with halves away from zero | `$5.00`, `-€1,250.50`, `≈ $3.33` |
+| One that's about to be rounded | At least two places, and the further ones that show what the rounding does | `$6.0786, rounded to 2 places` |
+| One that the program rounded to more than two places | Those places, which it keeps under a name, a cap or a minimum | `$6.079` |
+| Any other number with `$`, `€` or `£` before its digits | At least two places, and never cut to two | `$22.50/h`, `$0.1432/kWh`, `≈ $3.333/h` |
+| Any other number | No zeros from money | `¥1,200`, `5 USD`, `0`, and `1.5` for `$6 ÷ $4` |
+
+An input or a constant with a fraction of a cent is rounded like any other amount, and its line is marked, as in `fee ≈ $0.13` for `$0.125`.
+
+**An explanation shows more than two places where two would mislead.** The amount then has them throughout that explanation. This never happens if every amount is a whole number of cents.
+
+- A step has to check by hand. `$3.33 × 3` isn't `$10.00`, so it's `$3.333 × 3 ≈ $10.00`. For the same reason, a result of exactly half a cent may be shown in full.
+- A cap or a minimum has to show which side applies, as in `$3.333, capped at $3.33`.
+- A result mustn't seem to be beyond its limit, as `$0.13` would under a cap of `$0.125`.
 
 ## What a caller must handle
 
@@ -106,18 +126,18 @@ Numbers have no size limit. A hundred thousand steps take a second or two to exp
 - `plus`, `minus`, `sum`, `at_most` and `at_least` fail just when two of their quantities have different units and neither is a plain zero. Otherwise the result has their unit. All but `sum` are also proved to follow the rule for percent signs.
 - `times` and `product` add the powers of each part of a unit, and `divided_by` subtracts them. Naming and rounding keep a unit or a percent sign, and `as_percent` fails just when there's a unit.
 - `to_decimal` gives the exact answer if the type can hold it, and none otherwise.
-- A quantity that's printed by itself is its true value, rounded to the places shown. It has `≈` just when that isn't exact.
+- A quantity that's printed by itself is its true value, rounded to the places shown. It has `≈` just when that isn't exact. If it's been found to be money that's shown to the cent, it has just two places, and if it's been found to have `$`, `€` or `£` before its digits, it has at least two. Finding that is only tested.
 
 **Proved of an explanation's `inputs` and `steps`:**
 - A step's formula, worked out on its true operands, gives the quantity that the step is named for. Worked out on their units, it gives that quantity's unit. Each operand is a constant, or is explained earlier.
 - Each input and named result that was found in the history is listed once, under its name, and no two of them have the same name.
-- An input's number is exact. A step's last line is its true value, rounded to the places shown. Each has a percent sign just when it's a percent. That last line is marked `=` just when it's both the true value and exactly what the displayed operands give.
+- An input's number, and a step's last line, is its true value, rounded to the places shown. An input is marked `=` just when that's exact, which it always is unless it's money. Each has a percent sign just when it's a percent. A step's last line is marked `=` just when it's both the true value and exactly what the displayed operands give.
 - A line of substituted numbers is marked `=` only if every operand's figure is exact.
 - A step for a cap or a minimum has a note, which says that it applies just when the amount is beyond it.
 - The rule for what's trivial never changes a value, a unit or a percent sign, and never picks a name, a cap or a minimum. The only operands that it drops are constants.
 
 **Checked on every call:**
-- Each number in a step is its true value rounded to the places shown, the displayed operands give the displayed result, and they show which side of a cap or minimum applies. Digits are added until that check passes, and the check itself is proved.
+- Each number in a step is its true value rounded to the places shown, the displayed operands give the displayed result, and they show which side of a cap or minimum applies. A result in money isn't displayed beyond its displayed cap or minimum. Digits are added until that check passes, and the check itself is proved.
 - Shared work is recognized by a SHA-256 hash of its history, and what's found must have the same value and unit. Canceling a fraction must leave no remainder. The proofs above rest on these two checks, which panic if they fail.
 
 **Where the proofs stop, and there are only tests:**
@@ -127,6 +147,8 @@ Numbers have no size limit. A hundred thousand steps take a second or two to exp
 - Reading and writing a unit as text: that a number gets the unit that was written and shows the one that it has, where money signs and commas go, what's malformed, and that a printed number can be given back. That the order of a unit's parts doesn't matter, and that parts which cancel leave nothing behind.
 - That a plain zero gets its own step where it would look like an unlike term.
 - Which names are refused, quoted or taken to look the same, and the names that are made up for other steps.
-- How many digits are shown, and that a `Fraction` is in lowest terms.
+- Which numbers count as money, which amounts keep more than two places, and that the others in an explanation have just two unless a step needs more.
+- That a formula is marked `≈` just when a constant in it was rounded to be shown.
+- How many digits other numbers have, and that a `Fraction` is in lowest terms.
 
-For these, generated calculations with awkward names, units and percents go through a separate model, and a reader that has only the printed text checks every line, sign, digit and unit, and gives each number back as an input. The names, numbers and operations that the reader finds must be just those that the model expects.
+For these, generated calculations with awkward names, units and percents go through a separate model, and a reader that has only the printed text, and the amounts behind inputs and constants that were cut to the cent, checks every line, sign, digit and unit, and gives each number back as an input. The names, numbers and operations that the reader finds must be just those that the model expects.
