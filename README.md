@@ -123,32 +123,35 @@ Numbers have no size limit. A hundred thousand steps take a second or two to exp
 - `constant` and `input` give the value that was written, and give a number with no unit or percent sign just when it's a plain decimal. `from_int`, `from_decimal` and their `_in` forms are exact, for a Decimal with any number of places.
 - `plus`, `minus`, `times`, `divided_by`, `sum` and `product` give the exact result, and `divided_by` fails only for a zero divisor. `rounded` rounds as its mode says, counting a percent's places as it's shown. Naming a quantity, or asking for it as a percent, doesn't change its value.
 - `at_most` gives the lesser of its two sides, and `at_least` the greater.
-- `plus`, `minus`, `sum`, `at_most` and `at_least` fail just when two of their quantities have different units and neither is a plain zero. Otherwise the result has their unit. All but `sum` are also proved to follow the rule for percent signs.
+- `plus`, `minus`, `sum`, `at_most` and `at_least` fail just when two of their quantities have different units and neither is a plain zero. Otherwise the result has their unit. It also follows the rule for percent signs, though for `sum` that's only tested.
 - `times` and `product` add the powers of each part of a unit, and `divided_by` subtracts them. Naming and rounding keep a unit or a percent sign, and `as_percent` fails just when there's a unit.
 - `to_decimal` gives the exact answer if the type can hold it, and none otherwise.
-- A quantity that's printed by itself is its true value, rounded to the places shown. It has `≈` just when that isn't exact. If it's been found to be money that's shown to the cent, it has just two places, and if it's been found to have `$`, `€` or `£` before its digits, it has at least two. Finding that is only tested.
+- A quantity that's printed by itself is its true value, rounded to the places shown. It has `≈` just when that isn't exact. Money that's shown to the cent has two places, and any other number with `$`, `€` or `£` before its digits has at least two. Which numbers count as money is only tested, here and below.
 
-**Proved of an explanation's `inputs` and `steps`:**
-- A step's formula, worked out on its true operands, gives the quantity that the step is named for. Worked out on their units, it gives that quantity's unit. Each operand is a constant, or is explained earlier.
-- Each input and named result that was found in the history is listed once, under its name, and no two of them have the same name.
-- An input's number, and a step's last line, is its true value, rounded to the places shown. An input is marked `=` just when that's exact, which it always is unless it's money. Each has a percent sign just when it's a percent. A step's last line is marked `=` just when it's both the true value and exactly what the displayed operands give.
-- A line of substituted numbers is marked `=` only if every operand's figure is exact.
-- A step for a cap or a minimum has a note, which says that it applies just when the amount is beyond it.
-- The rule for what's trivial never changes a value, a unit or a percent sign, and never picks a name, a cap or a minimum. The only operands that it drops are constants.
+**Proved of an explanation's parts.** `explain` collects a quantity's history, divides it into steps, chooses digits and writes the lines. These proofs are about those jobs one at a time. That it collects the whole history and returns what it wrote is only tested, and so is the text of every line but a step's last.
+- A step's formula gives the step's true value from its true operands, and the step's unit from their units. Each operand is a constant, or is explained earlier.
+- Each input and named result that was collected is listed once, under its name, and no two of them have the same name.
+- An input's number, and a step's last line, is its true value, rounded to the places shown. It has a percent sign just when it's a percent.
+- An input is marked `=` just when its number is exact. It always is, unless it's money.
+- A step's last line is marked `=` just when it's both the true value and exactly what the displayed operands give.
+- A line with numbers in place of names is marked `=` only if all its numbers are exact. For a step that uses only constants, that's only tested.
+- A step for a cap or a minimum has a note, which says that the limit applies just when the amount is beyond it.
+- Leaving out something trivial, such as adding 0, never changes a value, a unit or a percent sign. It never drops an input, a name, a cap or a minimum.
 
 **Checked on every call:**
-- Each number in a step is its true value rounded to the places shown, the displayed operands give the displayed result, and they show which side of a cap or minimum applies. A result in money isn't displayed beyond its displayed cap or minimum. Digits are added until that check passes, and the check itself is proved.
-- Shared work is recognized by a SHA-256 hash of its history, and what's found must have the same value and unit. Canceling a fraction must leave no remainder. The proofs above rest on these two checks, which panic if they fail.
+- Each step checks by hand. Its numbers are their true values rounded to the places shown, its displayed operands give its displayed result, and they show which side of a cap or minimum applies. If the result is money, it isn't displayed beyond that step's displayed cap or minimum. Digits are added until all this holds, and the check itself is proved.
+- Shared work is recognized by a SHA-256 hash of its history, and must have the same value and unit wherever it's used. Reducing a fraction must leave no remainder. The proofs above rest on these two checks, which panic if they fail.
 
 **Where the proofs stop, and there are only tests:**
-- That the whole history is found, so that no input, name, cap or minimum is missing, and that shared work appears once.
-- That `explain` hands back what those stages made, that it fails only for a duplicate name, and that the search for digits ends. That the time it takes grows in step with the number of steps.
+- That no input, name, cap or minimum is missing from an explanation, and that shared work appears once.
+- That a result looks the same wherever it's used, unless the step says that it doesn't.
+- That `explain` always finishes, and fails only for a duplicate name. That its time grows in step with the number of steps, while the numbers stay short.
 - Writing a formula as text, with its names, constants, figures and parentheses in the right places. The wording of notes, and the layout of the page.
 - Reading and writing a unit as text: that a number gets the unit that was written and shows the one that it has, where money signs and commas go, what's malformed, and that a printed number can be given back. That the order of a unit's parts doesn't matter, and that parts which cancel leave nothing behind.
 - That a plain zero gets its own step where it would look like an unlike term.
 - Which names are refused, quoted or taken to look the same, and the names that are made up for other steps.
-- Which numbers count as money, which amounts keep more than two places, and that the others in an explanation have just two unless a step needs more.
+- Which amounts of money keep more than two places, and that the others in an explanation have just two unless a step needs more.
 - That a formula is marked `≈` just when a constant in it was rounded to be shown.
 - How many digits other numbers have, and that a `Fraction` is in lowest terms.
 
-For these, generated calculations with awkward names, units and percents go through a separate model, and a reader that has only the printed text, and the amounts behind inputs and constants that were cut to the cent, checks every line, sign, digit and unit, and gives each number back as an input. The names, numbers and operations that the reader finds must be just those that the model expects.
+To test these, generated calculations with awkward names, units and percents go through both the package and a separate model. A test then reads the printed text, checks every line, sign, digit and unit, and gives each number back as an input. All it's told besides is the exact amount of each input or constant that was rounded to the cent. The names, numbers and operations that it finds must be just those that the model expects.
