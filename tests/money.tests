@@ -260,3 +260,39 @@ test "money has two places whenever its step checks by hand with two" (
   expect ["x0", "x1", "x2", "total"].all(name => places_shown(known[name].shown) == 2)
     == (by_hand == in_cents[3])
 }
+
+test "a price with a fraction of a cent is shown as it was given" {
+  count = input("count", "2")
+  charge = input("price", "$1.459").times(count).named("charge")
+  expect charge.explain().inputs[0] == Input { name: "price", number: "$1.459", sign: :equals }
+  expect "{charge}" == "≈ $2.92"
+  expect "{charge.explain()}" == """
+    price = $1.459
+    count = 2
+
+    charge = price × count
+           = $1.459 × 2
+           ≈ $2.92
+    """
+  expect "{constant("$1.459").times(count).named("charge").explain().steps[0]}" == """
+    charge = $1.459 × count
+           = $1.459 × 2
+           ≈ $2.92
+    """
+}
+
+test "a fee of less than half a cent isn't shown as nothing" {
+  expect "{input("calls", "40").times(input("fee", "$0.0001")).named("charge").explain()}" == """
+    calls = 40
+    fee = $0.0001
+
+    charge = calls × fee
+           = 40 × $0.0001
+           ≈ $0.00
+    """
+}
+
+test "a given amount prints by itself with two places, or as many more as it needs" {
+  expect ["$0.1250", "-€1250.505", "£7.500", "$5"].map(text => "{constant(text)}")
+    == ["$0.125", "-€1,250.505", "£7.50", "$5.00"]
+}
