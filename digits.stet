@@ -97,11 +97,15 @@ fn steps_by_key(drafts: [Draft], wanted: Wanted) -> Map<Key, List<Size>> {
   steps
 }
 
-// Whether these numbers are for this step's formula, and for its true operands and result.
+// Whether these numbers are for this step's formula, and for its true operands and result. Those
+// that the program gave are exact.
 internal spec fn is_working_of(working: Working, draft: Draft) -> Bool {
   draft.formula == working.formula
     and working.answer == draft.node.exact
     and working.operands == draft.operands.map(operand => operand.node.exact)
+    and every at, operand in draft.operands {
+      not operand.node.is_given() or working.figures[at].ratio().equals(operand.node.exact.ratio())
+    }
 }
 
 // Returns the figure for a number that no later step depends on.

@@ -59,14 +59,13 @@ spec fn Explanation.states(self, drafts: [Draft]) -> Bool {
     and (every at, step in @steps { step.states(worked[at]) })
 }
 
-// An input has an equals sign just when it's exact, which all but money always is.
+// An input is exact, and has an equals sign.
 spec fn Input.states(self, draft: Draft) -> Bool {
   opaque
 
   @name == draft.name.text()
-    and is_rounded_text(@number, draft.node.exact)
-    and (@sign == :equals) == shown_ratio(@number).equals(draft.node.exact.ratio())
-    and (@sign == :equals or draft.node.measure.unit.is_money())
+    and @sign == :equals
+    and shown_ratio(@number).equals(draft.node.exact.ratio())
     and has_percent_sign(@number) == draft.node.measure.is_percent
 }
 

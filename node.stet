@@ -62,6 +62,9 @@ internal spec fn Kind.gives_measure(self, operands: [Frozen<Node>], measure: Mea
   }
 }
 
+// Whether the program gave this number, and so has to see it exactly.
+internal spec fn Node.is_given(self) -> Bool { @kind is :constant | :input(_) }
+
 internal spec fn Node.fits_anything(self) -> Bool {
   @exact.numerator.value() == 0 and @measure.unit.is_empty() and not @measure.is_percent
 }

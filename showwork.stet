@@ -59,6 +59,7 @@ pub type Quantity { internal node: Frozen<Node> }
 pub Quantity is Shown {
   fn text(self) -> Text {
     claim @is_printed_as(result)
+    claim if @node.is_given() { not result.starts_with("≈ ") }
 
     shown = usual_figure(@node)
     number = @node.measure.write(shown)

@@ -23,19 +23,6 @@ const measured_numbers: List<List<Text>> = [
   ["$10", "$0.125", "-$0.375", "$0.004", "$2.71498", "$7.500", "3", "0.375", "8.25%"],
 ]
 
-// Each is how an input or a constant may be shown, and how it was written.
-const shortened: List<(Text, Text)> = [
-  ("$1,000.00", "$999.9995"),
-  ("$1,000.000", "$999.9995"),
-  ("$0.13", "$0.125"),
-  ("-$0.38", "-$0.375"),
-  ("$0.00", "$0.004"),
-  ("$2.71", "$2.71498"),
-  ("$2.715", "$2.71498"),
-  ("$2.7150", "$2.71498"),
-  ("$7.50", "$7.500"),
-]
-
 // Each is a name as it's given and as it should be printed, with a number in place of the #.
 const spellings: List<(Text, Text)> = [
   ("item #", "item #"),
@@ -165,7 +152,9 @@ fn check_moves(moves: [Move], spacing: Int, given: [Text] = numbers, percents: [
     expect value.numerator == pair.model.number.top
       and value.denominator == pair.model.number.bottom
     check_quantity("{pair.quantity}", pair.model)
-    if pair.model.is_money() {
+    if run.history.is_given(pair.at) {
+      expect read_measured("{pair.quantity}") == pair.model
+    } else if pair.model.is_money() {
       expect (places_shown("{pair.quantity}".trim_prefix("≈ ")) > 2)
         == run.history.is_finely_rounded(pair.at)
     }
@@ -181,8 +170,7 @@ fn check_moves(moves: [Move], spacing: Int, given: [Text] = numbers, percents: [
     answers.push(run.named(pair, label(moves.size + at, moves.size + at)))
   }
 
-  written = Map.of_pairs(shortened.filter(pair => given.has(pair.1)))
-  known = check_explanation("{explain_all(answers.map(answer => answer.quantity))}", written)
+  known = check_explanation("{explain_all(answers.map(answer => answer.quantity))}")
   run.history.check_mentions(answers.map(answer => answer.at), known)
 }
 

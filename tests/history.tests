@@ -2,7 +2,7 @@
 // and this checks that nothing is missing or repeated.
 
 import decimal
-import ./measured { Measured, filled, places_shown, read_measured }
+import ./measured { Measured, as_given, places_shown, read_measured }
 import ./reader { Known }
 import ./school { read_number }
 
@@ -66,6 +66,10 @@ fn History.shown_for(self, at: Size) -> Size {
   shown
 }
 
+pub fn History.is_given(self, at: Size) -> Bool {
+  @events[at].action is :constant(_) | :input(_, _)
+}
+
 // Whether it's an amount that was rounded to more than two places, and then only named or limited.
 pub fn History.is_finely_rounded(self, at: Size) -> Bool {
   event = @events[at]
@@ -121,5 +125,5 @@ pub fn History.check_mentions(self, answers: [Size], known: Map<Text, Known>) {
     each.operations + each.terms.filter(term => values.has(term) or read_measured(term) is not none)
   })
 
-  expect found.sorted() == mentions.map(mention => filled(mention)).sorted()
+  expect found.sorted() == mentions.map(mention => as_given(mention)).sorted()
 }

@@ -23,12 +23,19 @@ pub fn has_cents(text: Str) -> Bool {
   ["$", "€", "£"].any(sign => text.trim_prefix("-").starts_with(sign))
 }
 
-// Fills a number out with zeros to two places, if it has $, € or £ before its digits.
-pub fn filled(text: Str) -> Text {
-  places = places_shown(text)
-  if not has_cents(text) or places >= 2 { return text }
+// Returns how an input or a constant is shown. With $, € or £ before its digits it has at least two
+// places, and an amount of money has no zeros after those.
+pub fn as_given(text: Str) -> Text {
+  if not has_cents(text) { return text }
   rest = cut_after_digits(text).1
-  "{text.trim_suffix(rest)}{if places == 0 { ".00" } else { "0" }}{rest}"
+  number = if rest.is_empty() { text.without_trailing_zeros() } else { text.trim_suffix(rest) }
+  zeros = match places_shown(number) {
+    0 => ".00"
+    1 => "0"
+    else => ""
+  }
+
+  "{number}{zeros}{rest}"
 }
 
 // Reads a printed number, and checks that it's printed in the one right way.

@@ -3,7 +3,9 @@
 import codec
 import showwork { input }
 import unicode
-import ./measured { Measured, combine, decimal_in, has_cents, places_shown, read_measured }
+import ./measured {
+  Measured, as_given, combine, decimal_in, has_cents, places_shown, read_measured,
+}
 import ./school { order }
 
 pub data Known {
@@ -13,24 +15,22 @@ pub data Known {
   operations: List<Text>,
 }
 
-// Returns what each name comes to. The names are masked. The text alone doesn't say what an input
-// or a constant was before it was cut to the cent, so `written` does, for each way it may be shown.
-pub fn check_explanation(text: Str, written: Map<Text, Text> = Map()) -> Map<Text, Known> {
+// Returns what each name comes to. The names are masked.
+pub fn check_explanation(text: Str) -> Map<Text, Known> {
   var known = Map<Text, Known>()
   for paragraph in masked(text).split_text("\n\n") {
     rows = paragraph.lines()
     if rows.size > 1 and rows[1].starts_with(" ") {
-      check_step(rows, written, edit known)
+      check_step(rows, edit known)
       continue
     }
 
     for row in rows {
-      (name, sign, number) = cut_at_sign(row)
-      as_written = written.get(number) else number
-      exact = number_in(as_written)
-      expect not known.has(name) and sign == sign_for(number_in(number) == exact)
+      (name, number) = cut_at_equals(row)
+      expect not known.has(name)
+      exact = number_in(number)
       check_figure(number, exact)
-      known[name] = Known { exact, shown: number, terms: [as_written], operations: [] }
+      known[name] = Known { exact, shown: number, terms: [number], operations: [] }
     }
   }
 
@@ -38,10 +38,10 @@ pub fn check_explanation(text: Str, written: Map<Text, Text> = Map()) -> Map<Tex
   known
 }
 
-fn cut_at_sign(row: Str) -> (Str, Text, Str) {
-  sign = sign_for(row.contains(" = "))
-  [name, rest] = row.split_text(" {sign} ").list() else panic("not a name and a sign: {row}")
-  (name, sign, rest)
+// An input is exact, and so is a formula, since its constants are.
+fn cut_at_equals(row: Str) -> (Str, Str) {
+  [name, rest] = row.split_text(" = ").list() else panic("not a name and an equals sign: {row}")
+  (name, rest)
 }
 
 fn sign_for(is_exact: Bool) -> Text {
@@ -80,15 +80,7 @@ fn check_given_back(figure: Str) {
   given = input("x", figure)
   shown = number_in(figure).number
   expect given.value().numerator == shown.top and given.value().denominator == shown.bottom
-
-  // Money only prints more than two places by itself if it was rounded to them.
-  in_full = if number_in(figure).is_money() {
-    given.rounded(places_shown(figure), :up)
-  } else {
-    given
-  }
-
-  expect "{in_full}" == figure
+  expect "{given}" == as_given(figure)
 }
 
 // Counts significant digits.
@@ -125,15 +117,15 @@ test masked {
 
 fn number_in(text: Str) -> Measured { read_measured(text) else panic("not a number: {text}") }
 
-fn check_step(rows: [Str], written: Map<Text, Text>, edit known: Map<Text, Known>) {
+fn check_step(rows: [Str], edit known: Map<Text, Known>) {
   notes = rows.filter(row => row.starts_with("  Th")).map(row => row.trim())
-  (name, formula_sign, formula) = cut_at_sign(rows[0])
+  (name, formula) = cut_at_equals(rows[0])
   lines = rows[1..rows.size - notes.size].map(row => row.trim().cut(' '))
   (sign, last) = lines[lines.size - 1]
   answer = last else panic("a line has a sign and some text")
   (numbers_sign, numbers) = match lines {
     [(first_sign, some(first)), _] => (first_sign, first)
-    else => if known.has(formula) { (sign, answer) } else { (formula_sign[..], formula) }
+    else => if known.has(formula) { (sign, answer) } else { ("=", formula) }
   }
 
   // No line or note is repeated.
@@ -143,25 +135,17 @@ fn check_step(rows: [Str], written: Map<Text, Text>, edit known: Map<Text, Known
   // Every name was explained before this step, and this one wasn't.
   var names = List<Text>(), figures = List<Text>()
   shown = number_in(answer)
-  exact = evaluate(
-    formula,
-    term => known.get(term)?.exact else number_in(written.get(term) else term),
-    edit names,
-  ).shown_like(shown)
-  by_hand = evaluate(numbers, term => number_in(term), edit figures).shown_like(shown)
+  exact = evaluate(formula, known, edit names).shown_like(shown)
+  by_hand = evaluate(numbers, Map(), edit figures).shown_like(shown)
   expect not known.has(name) and names.size == figures.size
   expect names.size <= 12 and operations_in(numbers) == operations_in(formula)
 
   // Each number is its name's true value to the places shown, and looks as it did above.
-  var are_all_exact = true, are_constants_exact = true
+  var are_all_exact = true
   for at, used in names {
-    value = known.get(used)?.exact else number_in(written.get(used) else used)
+    value = known.get(used)?.exact else number_in(used)
     check_figure(figures[at], value)
-    if number_in(figures[at]) != value {
-      are_all_exact = false
-      if not known.has(used) { are_constants_exact = false }
-    }
-
+    if number_in(figures[at]) != value { are_all_exact = false }
     is_longer = notes.has("This step needs more digits of {used} than are shown above.")
     above = known.get(used)?.shown else used
     expect if is_longer {
@@ -175,7 +159,7 @@ fn check_step(rows: [Str], written: Map<Text, Text>, edit known: Map<Text, Known
 
   check_figure(answer, exact)
   expect shown == by_hand.rounded(places_shown(answer), :half_up)
-  expect formula_sign == sign_for(are_constants_exact) and numbers_sign == sign_for(are_all_exact)
+  expect numbers_sign == sign_for(are_all_exact)
   expect sign == sign_for(shown == by_hand and shown == exact)
   if formula.cut_text(", ").1 is some(words) and words.starts_with("rounded") {
     expect sign == "="
@@ -188,8 +172,7 @@ fn check_step(rows: [Str], written: Map<Text, Text>, edit known: Map<Text, Known
     expect order(shown.number, number_in(figures[1]).number) != beyond
   }
 
-  terms = names.map(term => Text(written.get(term) else term))
-  known[name] = Known { exact, shown: answer, terms, operations: operations_in(formula) }
+  known[name] = Known { exact, shown: answer, terms: names, operations: operations_in(formula) }
 }
 
 // Any result may have been asked for as a percent. The model knows whether it was.
@@ -224,16 +207,16 @@ fn verdict(limit: Str, beyond: Int, names: [Text], figures: [Text]) -> Text {
 }
 
 // Works out a line, and adds the names and numbers that it uses to `terms`.
-fn evaluate(line: Str, value_of: fn(Str) -> Measured, edit terms: List<Text>) -> Measured {
+fn evaluate(line: Str, known: Map<Text, Known>, edit terms: List<Text>) -> Measured {
   (first, rest) = line.cut_text(", ")
-  amount = arithmetic(first, value_of, edit terms)
+  amount = arithmetic(first, known, edit terms)
   words = rest else return amount
   if words.strip_prefix("capped at ") is some(cap) {
-    return work_out(amount, "cap", arithmetic(cap, value_of, edit terms))
+    return work_out(amount, "cap", arithmetic(cap, known, edit terms))
   }
 
   if words.strip_prefix("with a minimum of ") is some(minimum) {
-    return work_out(amount, "minimum", arithmetic(minimum, value_of, edit terms))
+    return work_out(amount, "minimum", arithmetic(minimum, known, edit terms))
   }
 
   (places, rounding) = rounding_in(words)
@@ -262,28 +245,26 @@ fn rounding_in(words: Str) -> (Size, Round) {
 }
 
 // Splits at the last of the weakest operators that's outside parentheses.
-fn arithmetic(text: Str, value_of: fn(Str) -> Measured, edit terms: List<Text>) -> Measured {
+fn arithmetic(text: Str, known: Map<Text, Known>, edit terms: List<Text>) -> Measured {
   words = text.split(' ').list()
   for symbols in [["+", "-"], ["×", "÷"]] {
     var depth = 0
     for at, word in reverse words {
       depth += word.count(")") - word.count("(")
       if depth == 0 and symbols.has(word) {
-        left = arithmetic(words[..at].join(" "), value_of, edit terms)
+        left = arithmetic(words[..at].join(" "), known, edit terms)
         right = words[at + 1..].join(" ")
         if word == "÷" and (right.contains("/") or right.contains("·")) {
           expect right.starts_with("(")
         }
 
-        return work_out(left, word, arithmetic(right, value_of, edit terms))
+        return work_out(left, word, arithmetic(right, known, edit terms))
       }
     }
   }
 
-  if text.starts_with("(") {
-    return arithmetic(text[1..text.size - 1], value_of, edit terms)
-  }
+  if text.starts_with("(") { return arithmetic(text[1..text.size - 1], known, edit terms) }
 
   terms.push(text)
-  value_of(text)
+  known.get(text)?.exact else read_measured(text) else panic("{text} hasn't been explained")
 }
