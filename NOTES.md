@@ -1,9 +1,7 @@
 # Notes
 
 ## Open questions
-- **What should money show when two places would break a rule below?** We keep the rule, and show more places. `$3.33 × 3` doesn't give `$10.00` by hand, so it's `$3.333 × 3`. The alternative is a bill that can be a cent or more out when it's checked. A calculation whose amounts are all whole cents never meets this.
-- **Is an input or a constant with a fraction of a cent rounded too?** We round it, as the ticket says, and mark its line: `fee ≈ $0.13` for `$0.125`. A program with its own layout must now print each input's `sign`. The alternative is to show such numbers in full.
-- **Is an amount that was rounded to 3 places still that amount after a cap or a minimum?** We say so if it's the side that was chosen, so `$6.079, capped at $10.00` is `$6.079`. The alternative is `≈ $6.08`.
+None.
 
 ## Rules that must always hold
 1. The answer is exact. Nothing is rounded unless the program asked for it.
@@ -15,6 +13,7 @@
 7. Unlike things are never added, subtracted or compared. I get a problem, and no answer.
 8. The unit on each result is the one that I get by working the step by hand from the units that it shows.
 9. Any number on the page, given back as an input, has the value and the unit that it shows.
+10. Every number that I gave is shown exactly, wherever it appears.
 
 ## Other rules that a user would notice
 - To check by hand is to work a step out from its displayed numbers, round to as many places as its result shows, and get that result digit for digit. So an exactly whole result may check only to the nearest whole: `0.3333 × 3000 - 1000 ≈ 0` is -0.1 by hand.
@@ -28,14 +27,15 @@
 - Another step with no name is called "tax before rounding", "fee before the cap" or "fee before the minimum" where that fits, and otherwise "step 1" and so on. Names that the program used are skipped.
 - A formula has at most 12 numbers. A longer one is split into steps, such as running totals.
 - An input of 0 or 1 is never folded away, though a constant is.
-- An amount of money is a number whose whole unit is `$`, `€` or `£`. It's shown to the cent, with the exceptions that README.md gives. Less than half a cent is `≈ $0.00`, with no minus.
-- An amount of money that's about to be rounded, or that the program rounded to more than two places, gets its digits as other numbers do, but has at least two places. That includes digits for another step only if that step still needs them with its own money at two places.
-- An amount that was rounded to more than two places keeps them when it's named, or chosen by a cap or a minimum, and even if its rounding changed nothing and was folded. A sum or a product of it is shown to the cent.
+- An amount of money is a number whose whole unit is `$`, `€` or `£`. One that's worked out is shown to the cent, with the exceptions that README.md gives. Less than half a cent is then `≈ $0.00`, with no minus.
+- Where two places would break a rule above, the rule is kept, and money shows more places. `$3.33 × 3` doesn't give `$10.00` by hand, so it's `$3.333 × 3`. A calculation whose amounts are all whole cents never meets this.
+- An amount of money that's worked out and about to be rounded, or that the program rounded to more than two places, gets its digits as other numbers do, but has at least two places. That includes digits for another step only if that step still needs them with its own money at two places.
+- An amount that was rounded to more than two places keeps them when it's named, or chosen by a cap or a minimum, and even if its rounding changed nothing and was folded. So `$6.079, capped at $10.00` is `$6.079`. A sum or a product of it is shown to the cent.
 - When a step can't be shown with its money to the cent, its other numbers get more digits first. Then only the amounts that it can't do without get more places, and equal amounts in it get them together.
 - A result of exactly half a cent shows its third place if 15 more digits of its operands don't make the step check, as in `$0.333 × 0.375 ≈ $0.125` for a third of a dollar.
 - The zeros that money gains don't count as places that it was written with, but a step checks by hand to them. So `0.33333 × $600.00` needs five places to give `$200.00`.
 - Apart from money that's shown to the cent, an approximate number has at least 4 significant digits and 2 places, and an amount about to be rounded has 2 more places than it's rounded to. A number that would be exact with up to 3 more places gets them.
-- Apart from such money, inputs keep the places they were written with. A sum or a difference keeps the most that its terms were written with, and a product or a quotient keeps up to 2 of them.
+- Apart from amounts of money, inputs keep the places they were written with. A sum or a difference keeps the most that its terms were written with, and a product or a quotient keeps up to 2 of them.
 - When an amount equals its cap or minimum, the step says that the limit changes nothing.
 - A name that could be read as a number or as arithmetic is quoted. That's any name that doesn't start with a letter, or that has an invisible character, a hyphen or another symbol, apart from `_`, `.` and an apostrophe. So "year-end" is quoted, and "width x height" isn't. Runs of spaces in a name become one, and case matters.
 - Invisible characters in a name are kept, but don't tell two names apart: explaining fails if that's their only difference. A name with nothing else is blank.

@@ -60,7 +60,7 @@ A `Quantity` never changes, and carries its own history, so pass it around like 
 | Get its unit | `a.unit()`, such as `"$/h"`, or `""` if it has none, and `a.is_percent()` |
 | Get the explanation | `a.explain()`, or `explain_all([a, b])` for several answers that share steps |
 
-An `Explanation` prints as above. To lay it out yourself, read its `inputs` and `steps`, whose numbers already have their units and their cents. **Print each input's `sign` between its name and its number,** since it's `≈` for money that was rounded to be shown.
+An `Explanation` prints as above. To lay it out yourself, read its `inputs` and `steps`, whose numbers already have their units and their cents. Each input's `sign` is `=`.
 
 ## Units and percents
 
@@ -74,17 +74,16 @@ Write a number as `-18.40`, `$85.00`, `-$5`, `100 min`, `$85.00/h`, `12 m^2`, `3
 
 ## How money is shown
 
-An amount of money is a number whose whole unit is `$`, `€` or `£`. It's shown to the cent, whether it's an input, a constant, a result or printed by itself. That changes no value: a third of `$10` is still 10/3, so call `rounded` on an amount that you mean to charge.
+An amount of money is a number whose whole unit is `$`, `€` or `£`. One that you gave is shown exactly, and one that's worked out is shown to the cent, both in an explanation and printed by itself. That changes no value: a third of `$10` is still 10/3, so call `rounded` on an amount that you mean to charge.
 
 | Number | Shown as | Examples |
 |-|-|-|
-| An amount of money | Two places, filled out with zeros or rounded with halves away from zero | `$5.00`, `-€1,250.50`, `≈ $3.33` |
-| One that's about to be rounded | At least two places, and the further ones that show what the rounding does | `$6.0786, rounded to 2 places` |
+| An amount that's an input or a constant | Exactly, with two places or as many more as its value needs | `$5.00`, `$1.459`, and `£7.50` for `£7.500` |
+| One that's worked out, even as a sum or a product of those | Two places, filled out with zeros or rounded with halves away from zero | `-€1,250.50`, `≈ $3.33` |
+| One that's worked out and about to be rounded | At least two places, and the further ones that show what the rounding does | `$6.0786, rounded to 2 places` |
 | One that the program rounded to more than two places | Those places, which it keeps under a name, a cap or a minimum | `$6.079` |
 | Any other number with `$`, `€` or `£` before its digits | At least two places, and never cut to two | `$22.50/h`, `$0.1432/kWh`, `≈ $3.333/h` |
 | Any other number | No zeros from money | `¥1,200`, `5 USD`, `0`, and `1.5` for `$6 ÷ $4` |
-
-An input or a constant with a fraction of a cent is rounded like any other amount, and its line is marked, as in `fee ≈ $0.13` for `$0.125`.
 
 **An explanation shows more than two places where two would mislead.** The amount then has them throughout that explanation. This never happens if every amount is a whole number of cents.
 
@@ -126,15 +125,15 @@ Numbers have no size limit. A hundred thousand steps take a second or two to exp
 - `plus`, `minus`, `sum`, `at_most` and `at_least` fail just when two of their quantities have different units and neither is a plain zero. Otherwise the result has their unit. It also follows the rule for percent signs, though for `sum` that's only tested.
 - `times` and `product` add the powers of each part of a unit, and `divided_by` subtracts them. Naming and rounding keep a unit or a percent sign, and `as_percent` fails just when there's a unit.
 - `to_decimal` gives the exact answer if the type can hold it, and none otherwise.
-- A quantity that's printed by itself is its true value, rounded to the places shown. It has `≈` just when that isn't exact. Money that's shown to the cent has two places, and any other number with `$`, `€` or `£` before its digits has at least two. Which numbers count as money is only tested, here and below.
+- A quantity that's printed by itself is its true value, rounded to the places shown. It has `≈` just when that isn't exact, which an input or a constant always is. Money that's shown to the cent has two places, and any other number with `$`, `€` or `£` before its digits has at least two. Which numbers count as money is only tested, here and below.
 
 **Proved of an explanation's parts.** `explain` collects a quantity's history, divides it into steps, chooses digits and writes the lines. These proofs are about those jobs one at a time. That it collects the whole history and returns what it wrote is only tested, and so is the text of every line but a step's last.
 - A step's formula gives the step's true value from its true operands, and the step's unit from their units. Each operand is a constant, or is explained earlier.
 - Each input and named result that was collected is listed once, under its name, and no two of them have the same name.
-- An input's number, and a step's last line, is its true value, rounded to the places shown. It has a percent sign just when it's a percent.
-- An input is marked `=` just when its number is exact. It always is, unless it's money.
+- An input's number is exact, and is marked `=`. A step's last line is its true value, rounded to the places shown. Each has a percent sign just when it's a percent.
+- The digits that are chosen for an input or a constant are exact in every step that uses it.
 - A step's last line is marked `=` just when it's both the true value and exactly what the displayed operands give.
-- A line with numbers in place of names is marked `=` only if all its numbers are exact. For a step that uses only constants, that's only tested.
+- A line with numbers in place of names is marked `=` only if all its numbers are exact.
 - A step for a cap or a minimum has a note, which says that the limit applies just when the amount is beyond it.
 - Leaving out something trivial, such as adding 0, never changes a value, a unit or a percent sign. It never drops an input, a name, a cap or a minimum.
 
@@ -151,7 +150,7 @@ Numbers have no size limit. A hundred thousand steps take a second or two to exp
 - That a plain zero gets its own step where it would look like an unlike term.
 - Which names are refused, quoted or taken to look the same, and the names that are made up for other steps.
 - Which amounts of money keep more than two places, and that the others in an explanation have just two unless a step needs more.
-- That a formula is marked `≈` just when a constant in it was rounded to be shown.
+- That an amount that was given has no more places than its value needs.
 - How many digits other numbers have, and that a `Fraction` is in lowest terms.
 
-To test these, generated calculations with awkward names, units and percents go through both the package and a separate model. A test then reads the printed text, checks every line, sign, digit and unit, and gives each number back as an input. All it's told besides is the exact amount of each input or constant that was rounded to the cent. The names, numbers and operations that it finds must be just those that the model expects.
+To test these, generated calculations with awkward names, units and percents go through both the package and a separate model. A test then reads the printed text, checks every line, sign, digit and unit, and gives each number back as an input. The names, numbers and operations that it finds must be just those that the model expects.

@@ -1,6 +1,6 @@
 // Chooses how many digits each number is displayed with. `Working.check` judges each choice.
 
-import ./figure { Figure }
+import ./figure { Figure, fits_in }
 import ./formula { Formula }
 import ./fraction { Fraction }
 import ./measure { cent_places }
@@ -27,38 +27,17 @@ const max_carried_digits = 15
 // To keep money to the cent, a step tries this many more digits of its operands.
 const max_tried_digits = 15
 
-// What's displayed for an input, or for a step.
-internal type Numbers = given(Figure) | worked(Working)
-
-internal fn choose_digits(drafts: [Draft]) -> List<Numbers> {
-  claim result.size == drafts.size and every at, draft in drafts { result[at].are_for(draft) }
+// Returns the numbers for each step, and none for an input.
+internal fn choose_digits(drafts: [Draft]) -> List<Working?> {
+  claim result.size == drafts.size and every at, draft in drafts {
+    match result[at] {
+      some(working) => is_working_of(working, draft)
+      none => draft.formula is none
+    }
+  }
 
   wanted = settle(drafts)
-  drafts.map(draft => match draft.formula {
-    some(formula) => Numbers.worked(search(draft, formula, wanted))
-    none => Numbers.given(given_figure(draft.node, wanted))
-  })
-}
-
-spec fn Numbers.are_for(self, draft: Draft) -> Bool {
-  match self {
-    :given(shown) => draft.formula is none and is_figure_of(shown, draft.node)
-    :worked(working) => is_working_of(working, draft)
-  }
-}
-
-// No digit of an input is wrong, and only money is ever rounded.
-internal spec fn is_figure_of(shown: Figure, input: Node) -> Bool {
-  shown.is_rounding_of(input.exact, :half_up)
-    and (input.measure.unit.is_money() or shown.ratio().equals(input.exact.ratio()))
-}
-
-fn given_figure(input: Node, wanted: Wanted) -> Figure {
-  claim if input.kind is :input(_) { is_figure_of(result, input) }
-
-  proof figure.fits_in_more(input.exact, input.min_places, input.filled_places())
-  places = if wanted.is_in_cents(input) { wanted.places_of(input) } else { input.filled_places() }
-  Figure.of(input.exact, places)
+  drafts.map(draft => draft.formula.map(formula => search(draft, formula, wanted)))
 }
 
 // More digits for one step can upset another that shows the same number, so that one is searched
@@ -108,11 +87,18 @@ internal spec fn is_working_of(working: Working, draft: Draft) -> Bool {
     }
 }
 
+spec fn shows_given(draft: Draft, places: [Size]) -> Bool {
+  places.size == draft.operands.size and every at, operand in draft.operands {
+    not operand.node.is_given() or fits_in(operand.node.exact, places[at])
+  }
+}
+
 // Returns the figure for a number that no later step depends on.
 internal fn usual_figure(node: Node) -> Figure {
   claim result.is_rounding_of(node.exact, :half_up)
   claim if node.is_in_cents() { result.places == 2 }
   claim if node.measure.unit.has_cents() { result.places >= 2 }
+  claim if node.is_given() { result.ratio().equals(node.exact.ratio()) }
 
   places = if node.is_in_cents() { cent_places } else { fitted(node, first_places(node)) }
   Figure.of(node.exact, places)
@@ -208,8 +194,11 @@ fn first_places(node: Node) -> Size {
 // Returns the places that show a number exactly, if that takes few more than `wanted`, or fewer.
 // Otherwise it returns `wanted`.
 fn fitted(node: Node, wanted: Size) -> Size {
+  claim result >= node.filled_places() and if node.is_given() { fits_in(node.exact, result) }
+
   longer = Figure.of(node.exact, wanted + spare_places)
   places = if longer.is_exactly(node.exact) { longer.needed_places() } else { wanted }
+  proof figure.fits_in_more(node.exact, node.filled_places(), max(node.filled_places(), places))
   max(node.filled_places(), places)
 }
 
@@ -248,6 +237,8 @@ fn add_digits(
   values = draft.operands.map(operand => operand.node.exact)
   var places = draft.operands.map(operand => wanted.places_of(operand.node)), added = 0
   loop {
+    invariant shows_given(draft, places)
+
     if Working.check(formula, values, places, draft.node.exact, answer_places) is some(working) {
       return working
     }
@@ -286,8 +277,18 @@ fn trimmed(working: Working, draft: Draft, wanted: Wanted) -> Working {
 
   var best = working
   for amount in working.operands {
+    invariant if is_working_of(working, draft) { is_working_of(best, draft) }
+
     var places = best.figures.map(shown => shown.places)
+    prove every at, shown in best.figures {
+      if shown.ratio().equals(best.operands[at].ratio()) { fits_in(best.operands[at], places[at]) }
+    } by {
+      figure.exact_figure_fits(shown, best.operands[at])
+    }
+
     for at, operand in draft.operands {
+      invariant if is_working_of(working, draft) { shows_given(draft, places) }
+
       if operand.node.exact == amount and wanted.is_in_cents(operand.node) {
         places[at] = wanted.places_of(operand.node)
       }

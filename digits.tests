@@ -5,8 +5,7 @@ import ./outline { outline }
 import ./showwork { Quantity, constant, from_int, input }
 
 fn workings(answers: [Quantity]) -> List<Working> {
-  choose_digits(outline(flatten(answers.map(answer => answer.node))))
-    .filter_map(each => if each is :worked(working) { working } else { none })
+  choose_digits(outline(flatten(answers.map(answer => answer.node)))).filter_map(each => each)
 }
 
 // Returns each step that isn't an input, as "operands: answer".

@@ -1,7 +1,7 @@
 // The worked explanation, as data and as plain text.
 
 import unicode
-import ./digits { choose_digits, is_figure_of, is_working_of }
+import ./digits { choose_digits, is_working_of }
 import ./figure { Figure }
 import ./formula { Term }
 import ./limit { Limit }
@@ -12,8 +12,7 @@ import ./working { Working }
 // A step only uses the inputs, and the steps before it.
 pub data Explanation { inputs: List<Input>, steps: List<Step> }
 
-// The sign goes between the name and the number. It's only ≈ for money that was rounded to be
-// shown.
+// The sign goes between the name and the number. It's always =, since an input is shown exactly.
 pub data Input { name: Text, number: Text, sign: Sign = :equals }
 
 // The lines are the formula, the formula with its numbers, and the result. One that would repeat
@@ -34,15 +33,12 @@ internal fn write_out(drafts: [Draft]) -> Explanation {
   var results = List<Figure>()  // What each draft so far was displayed as.
   for at, numbers in choose_digits(drafts) {
     draft = drafts[at]
-    match numbers {
-      :worked(working) => {
-        results.push(working.answer_figure)
-        steps.push(write_step(draft, working, drafts, results))
-      }
-      :given(shown) => {
-        results.push(shown)
-        inputs.push(write_input(draft, shown))
-      }
+    if numbers is some(working) {
+      results.push(working.answer_figure)
+      steps.push(write_step(draft, working, drafts, results))
+    } else {
+      results.push(given_figure(draft))
+      inputs.push(write_input(draft))
     }
   }
 
@@ -97,23 +93,19 @@ spec fn says_it_applies(note: [u8], limit: Limit) -> Bool {
   }
 }
 
-fn write_input(draft: Draft, shown: Figure) -> Input {
-  proved require is_figure_of(shown, draft.node)
-  claim result.states(draft)
+fn write_input(draft: Draft) -> Input {
+  claim if draft.formula is none { result.states(draft) }
 
-  Input {
-    name: "{draft.name}",
-    number: draft.node.measure.write(shown),
-    sign: sign(shown.is_exactly(draft.node.exact)),
-  }
+  Input { name: "{draft.name}", number: draft.node.measure.write(given_figure(draft)) }
 }
+
+fn given_figure(draft: Draft) -> Figure { Figure.of(draft.node.exact, draft.node.filled_places()) }
 
 fn write_step(draft: Draft, working: Working, drafts: [Draft], results: [Figure]) -> Step {
   proved require is_working_of(working, draft)
   claim result.states(draft)
 
   var names = List<Term>(), figures = List<Term>(), notes = List<Text>()
-  var are_constants_exact = true
   for at, operand in draft.operands {
     shown = working.figures[at]
     measure = operand.node.measure
@@ -127,7 +119,6 @@ fn write_step(draft: Draft, working: Working, drafts: [Draft], results: [Figure]
       }
     } else {
       names.push(figures[at])
-      if not shown.is_exactly(operand.node.exact) { are_constants_exact = false }
     }
   }
 
@@ -135,28 +126,21 @@ fn write_step(draft: Draft, working: Working, drafts: [Draft], results: [Figure]
     notes.insert(0, verdict(limit, names, working.operands[0].compare(working.operands[1])))
   }
 
-  lines = lines_of(working, sign(are_constants_exact), names, figures, draft.node.measure)
+  lines = lines_of(working, names, figures, draft.node.measure)
   Step { name: "{draft.name}", lines, notes }
 }
 
-fn lines_of(
-  working: Working,
-  formula_sign: Sign,
-  names: [Term],
-  figures: [Term],
-  measure: Measure,
-) -> List<Line> {
+fn lines_of(working: Working, names: [Term], figures: [Term], measure: Measure) -> List<Line> {
   // The last line is the result, and has an equals sign just when that's exactly true.
   claim result.last() is some(last) and (last.sign == :equals) == working.is_answer_exact()
   claim result.last() is some(last) and shows(last.text, working.answer_figure)
   claim result.last() is some(last) and has_percent_sign(last.text) == measure.is_percent
 
-  // Above it, an equals sign only leads to a formula that has one, or to numbers that are all
-  // exact.
+  // Above it, an equals sign only leads to the formula, or to numbers that are all exact.
   claim every line in result[..result.size - 1] {
     line.sign == :approximately
       or working.are_operands_exact()
-      or (formula_sign == :equals and line.text == working.formula.written_with(names, measure))
+      or line.text == working.formula.written_with(names, measure)
   }
 
   formula = working.formula.written_with(names, measure)
@@ -164,7 +148,7 @@ fn lines_of(
   answer = measure.write(working.answer_figure)
 
   var lines = List<Line>()
-  if formula != numbers { lines.push(Line { sign: formula_sign, text: formula }) }
+  if formula != numbers { lines.push(Line { sign: :equals, text: formula }) }
   if numbers != answer {
     lines.push(Line { sign: sign(working.are_operands_exact()), text: numbers })
   }

@@ -34,6 +34,16 @@ internal proof fn fits_in_more(value: Fraction, fewer: Size, more: Size) {
   if fewer < more and fits_in(value, fewer) { fits_in_more(value, fewer, more - 1) }
 }
 
+// A figure that's exact has enough places.
+internal proof fn exact_figure_fits(shown: Figure, value: Fraction) {
+  claim if shown.ratio().equals(value.ratio()) { fits_in(value, shown.places) }
+
+  if shown.ratio().equals(value.ratio()) {
+    scaled = value.numerator.value() * big.power(10, shown.places)
+    exact_division(scaled, value.denominator.value(), shown.units.value())
+  }
+}
+
 // Whether the text has only digits, apart from one point at most and a sign at its start.
 internal spec fn is_plain_decimal(text: [u8]) -> Bool {
   text.any(c => c.is_digit())
@@ -137,8 +147,27 @@ internal fn Figure.digit_count(self) -> Size { @units.magnitude.decimal().size }
 
 // Counts the places up to the last one that isn't 0.
 internal fn Figure.needed_places(self) -> Size {
-  (_, after_point) = "{self}".without_trailing_zeros().cut('.')
-  after_point?.size else 0
+  claim every value: Fraction {
+    if @ratio().equals(value.ratio()) { fits_in(value, result) }
+  }
+
+  ten = Integer.from_int(10)
+  var shorter = self
+  while shorter.places > 0 {
+    invariant shorter.ratio().equals(@ratio())
+
+    division = shorter.units.div_rem_truncated(ten) else never
+    if not division.remainder.is_zero() { break }
+    shorter = Figure { units: division.quotient, places: shorter.places - 1 }
+  }
+
+  prove every value: Fraction {
+    if @ratio().equals(value.ratio()) { fits_in(value, shorter.places) }
+  } by {
+    exact_figure_fits(shorter, value)
+  }
+
+  shorter.places
 }
 
 pub Figure is Shown {

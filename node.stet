@@ -1,7 +1,7 @@
 // The record of a calculation: each operation, with its exact result and the operations it used.
 
 import sha256 { Sha256 }
-import ./figure { fits_in, rounds_to }
+import ./figure { Figure, fits_in, rounds_to }
 import ./fraction { Fraction, Operator }
 import ./limit { Limit }
 import ./measure { Measure, cent_places }
@@ -27,6 +27,7 @@ internal type Node {
   pub readonly measure: Measure,
   pub readonly min_places: Size,  // Zeros are added up to here, so that a total shows as 25.00.
   pub readonly is_finely_rounded: Bool,  // It's money that the program rounded to over two places.
+  given_places: Size?,  // For money that the program gave, it's those that its value needs.
   pub readonly digest: Digest,
 }
   // The history is true: each value is what its operation gives.
@@ -34,6 +35,10 @@ internal type Node {
 
   // So is each unit and percent sign, and unlike things were never added, subtracted or compared.
   claim @kind.gives_measure(@operands, @measure)
+
+  // Money that the program gave has places that show it exactly.
+  claim (@given_places is not none) == (@is_given() and @measure.unit.is_money())
+  claim if @given_places is some(places) { fits_in(@exact, places) }
 
 spec fn Kind.gives(self, operands: [Frozen<Node>], value: Fraction, places: Size) -> Bool {
   match (self, operands) {
@@ -102,8 +107,25 @@ internal fn record(
 
   for operand in operands { hash.add(operand.digest) }
   is_finely_rounded = measure.unit.is_money() and kind.gives_finely_rounded(operands, exact)
+  given_places = if measure.unit.is_money() { kind.given_places(exact, min_places) } else { none }
   digest = hash.digest()
-  Frozen.of(Node { kind, operands, exact, measure, min_places, is_finely_rounded, digest })
+  Frozen.of(Node {
+    kind,
+    operands,
+    exact,
+    measure,
+    min_places,
+    is_finely_rounded,
+    given_places,
+    digest,
+  })
+}
+
+fn Kind.given_places(self, value: Fraction, written_places: Size) -> Size? {
+  match self {
+    :constant | :input(_) => Figure.of(value, written_places).needed_places()
+    :named(_) | :as_percent | :arithmetic(_) | :limited(_) | :rounded(_, _) => none
+  }
 }
 
 // A name or a limit hands on an amount that it was given, but arithmetic makes a new one.
@@ -124,12 +146,18 @@ internal fn Node.name(self) -> Name? {
 }
 
 // Whether it's shown to the cent, unless a step needs more of it.
-internal fn Node.is_in_cents(self) -> Bool { @measure.unit.is_money() and not @is_finely_rounded }
+internal fn Node.is_in_cents(self) -> Bool {
+  @measure.unit.is_money() and not @is_finely_rounded and @given_places is none
+}
 
 // The zeros that money gains aren't in `min_places`, which passes on to other numbers and tells
 // quantities apart.
 internal fn Node.filled_places(self) -> Size {
-  if @measure.unit.has_cents() { max(@min_places, cent_places) } else { @min_places }
+  claim if @is_given() { fits_in(@exact, result) }
+
+  places = @given_places else @min_places
+  proof figure.fits_in_more(@exact, places, max(places, cent_places))
+  if @measure.unit.has_cents() { max(places, cent_places) } else { places }
 }
 
 internal fn Node.is_plain_zero(self) -> Bool { @measure.is_plain() and @exact.numerator.is_zero() }

@@ -1,7 +1,7 @@
 // The numbers that one step displays. Only numbers that check by hand can be put in a Working, so
 // the search for digits has no way to print a wrong step.
 
-import ./figure { Figure, ratios_of }
+import ./figure { Figure, fits_in, ratios_of }
 import ./formula { Formula }
 import ./fraction { Fraction }
 
@@ -39,6 +39,13 @@ internal fn Working.check(
 ) -> Working? {
   claim if result is some(working) {
     working.formula == formula and working.operands == operands and working.answer == answer
+  }
+
+  // An operand that fits its places is displayed exactly.
+  claim if result is some(working) {
+    every at, operand in operands {
+      not fits_in(operand, places[at]) or working.figures[at].ratio().equals(operand.ratio())
+    }
   }
 
   var figures = List<Figure>()

@@ -63,9 +63,9 @@ test "amounts that were written differently still differ, though they look the s
   expect input("fee", "$5").plus(input("fee", "$5.00")).explain() fails :duplicate_name("fee")
 }
 
-test "money by itself is rounded to the cent, with halves away from zero" {
+test "money that's worked out prints to the cent, with halves away from zero" {
   expect ["£7.500", "$0.125", "-€0.125", "$0.1249", "$999.995", "-$0.004"].map(
-    text => "{constant(text)}"
+    text => "{over(text, "1")}"
   ) == ["£7.50", "≈ $0.13", "≈ -€0.13", "≈ $0.12", "≈ $1,000.00", "≈ $0.00"]
 }
 
@@ -120,10 +120,11 @@ test "an amount that's about to be rounded keeps its places" {
 }
 
 test "an amount that's about to be rounded has at least two places" {
-  expect ["$7.5", "$7.500"].flat_map(fee => steps([input("fee", fee).rounded(0, :up)])) == [
-    "answer = $7.50, rounded to a whole number (away from zero) = $8.00",
-    "answer = $7.500, rounded to a whole number (away from zero) = $8.00",
-  ]
+  fee = each(input("fee", "$7.5"), input("fee", "$7.500"), over("$15", "2"))
+  expect steps([fee.rounded(0, :up)]).last()
+    == "answer = $7.50, rounded to a whole number (away from zero) = $8.00"
+  expect steps([constant("$7.000").plus(constant("$0.5")).rounded(0, :up)])[1]
+    == "answer = $7.500, rounded to a whole number (away from zero) = $8.00"
 }
 
 test "an amount keeps the places that it was rounded to where it's used" {
@@ -184,24 +185,24 @@ test "half a cent shows its third place if the step can't" {
     == ["fee ≈ $0.333 × 0.375 ≈ $0.125", "answer = $0.125 + $1.00 ≈ $1.13"]
 }
 
-test "an input or a constant that's rounded to the cent doesn't get an equals sign" {
+test "a sum of given amounts shows them exactly, and its result to the cent" {
   total = input("fee", "$0.125").plus(input("postage", "$7.500")).plus(constant("$1.001"))
   expect total.explain().inputs == [
-    Input { name: "fee", number: "$0.13", sign: :approximately },
+    Input { name: "fee", number: "$0.125", sign: :equals },
     Input { name: "postage", number: "$7.50", sign: :equals },
   ]
 
   expect "{total.explain()}" == """
-    fee ≈ $0.13
+    fee = $0.125
     postage = $7.50
 
-    answer ≈ fee + postage + $1.00
-           ≈ $0.13 + $7.50 + $1.00
+    answer = fee + postage + $1.001
+           = $0.125 + $7.50 + $1.001
            ≈ $8.63
     """
 }
 
-test "an input or a constant shows the places that a step needs" {
+test "an input or a constant shows the places that its value needs" {
   expect "{input("price", "$0.1250").times(from_int(1000)).minus(constant("$5")).explain()}" == """
     price = $0.125
 
