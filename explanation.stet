@@ -74,6 +74,13 @@ spec fn Step.states(self, draft: Draft) -> Bool {
     and (last.sign == :approximately or shown_ratio(last.text).equals(draft.node.exact.ratio()))
     and has_percent_sign(last.text) == draft.node.measure.is_percent
     and @says_which_side(draft)
+    and last.shows_any_rounding(draft)
+}
+
+// A step that rounds ends in an equals sign, and has every place that it rounded to.
+spec fn Line.shows_any_rounding(self, draft: Draft) -> Bool {
+  some(:rounded(places, _)) = draft.formula else return true
+  @sign == :equals and measure.bare_places(@text) >= places
 }
 
 // A step for a limit has a note, which says that it applies just when the bound took the amount's

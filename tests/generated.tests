@@ -95,7 +95,7 @@ fn Run.make(edit self, move: Move, name: Label) -> Pair? {
     :divide => "÷"
     :cap => "cap"
     :minimum => "minimum"
-    :round => return @rounded(a, Int(move.b) % 5, move.rounding)
+    :round => return @rounded(a, Int(move.b) % 12, move.rounding)
   }
 
   value = combine(a.model, word, b.model) else {

@@ -162,7 +162,7 @@ fn check_step(rows: [Str], edit known: Map<Text, Known>) {
   expect numbers_sign == sign_for(are_all_exact)
   expect sign == sign_for(shown == by_hand and shown == exact)
   if formula.cut_text(", ").1 is some(words) and words.starts_with("rounded") {
-    expect sign == "="
+    expect sign == "=" and places_shown(answer) >= rounding_in(words).0
     expect are_all_exact or places_shown(figures[0]) >= rounding_in(words).0 + 2
   }
 

@@ -1,6 +1,7 @@
 // What a program rounded to is on the page, whatever is folded around it.
 
-import showwork { Quantity, constant, from_int, input, product }
+import showwork { Quantity, constant, from_int, from_int_in, input, product, sum }
+import ./measured { places_shown, read_measured }
 import ./reader { check_explanation }
 
 // Returns the last step's numbers and its result, once the reader has checked the page.
@@ -30,4 +31,44 @@ test "a step that rounds shows the zeros that it rounded to" {
     each(("$0.5000001", "= $0.5000"), ("0.5000001 h", "= 0.5000 h"), ("0.5000001%", "= 0.5000%"))
 
   expect ending(input("x", number).rounded(4, :down).rounded(1, :up))[1] == result
+}
+
+const units: List<Text> = ["$", "£", "$/h", "¥", "BTC", "%", ""]
+
+type Places = Int where 0 <= it <= 20
+
+// Each of these leaves a number that was rounded to `places` as it is.
+type Trivial = times_one | over_one | only_factor | only_term | minus_zero | rounded_again
+
+fn Trivial.of(self, number: Quantity, places: Size) -> Quantity {
+  // A percent times 1 isn't a percent, so that isn't trivial.
+  if number.is_percent() and self is :times_one | :over_one | :only_factor { return number }
+  match self {
+    :times_one => number.times(from_int(1))
+    :over_one => number.divided_by(constant("1.0"))
+    :only_factor => product([number])
+    :only_term => sum([number])
+    :minus_zero => number.minus(constant("0.000"))
+    :rounded_again => number.rounded(places, :up)
+  }
+}
+
+test "any rounding is shown exactly, whatever is folded into its step" (
+  top: i16,
+  places: Places,
+  rounding: Round,
+  folded: List<Trivial>,
+) {
+  for unit in units {
+    // No quotient by 7 of this has a last digit, so the rounding always changes it.
+    amount = from_int_in(7 * Int(top) + 1, unit).divided_by(from_int(7))
+    rounded = (if unit == "%" { amount.as_percent() } else { amount }).rounded(places, rounding)
+    var result = rounded
+    for trivial in folded { result = trivial.of(result, places) }
+
+    // The reader also checks that it looks the same where it's used.
+    used = result.named("result").times(from_int(3))
+    shown = check_explanation("{used.explain()}")["result"].shown
+    expect read_measured(shown) == read_measured("{rounded}") and places_shown(shown) >= places
+  }
 }
