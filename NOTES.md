@@ -14,6 +14,7 @@ None.
 8. The unit on each result is the one that I get by working the step by hand from the units that it shows.
 9. Any number on the page, given back as an input, has the value and the unit that it shows.
 10. Every number that I gave is shown exactly, wherever it appears.
+11. A step that rounds shows exactly what it rounded to.
 
 ## Other rules that a user would notice
 - To check by hand is to work a step out from its displayed numbers, round to as many places as its result shows, and get that result digit for digit. So an exactly whole result may check only to the nearest whole: `0.3333 × 3000 - 1000 ≈ 0` is -0.1 by hand.
@@ -30,7 +31,7 @@ None.
 - An amount of money is a number whose whole unit is `$`, `€` or `£`. One that's worked out is shown to the cent, with the exceptions that README.md gives. Less than half a cent is then `≈ $0.00`, with no minus.
 - Where two places would break a rule above, the rule is kept, and money shows more places. `$3.33 × 3` doesn't give `$10.00` by hand, so it's `$3.333 × 3`. A calculation whose amounts are all whole cents never meets this.
 - An amount of money that's worked out and about to be rounded, or that the program rounded to more than two places, gets its digits as other numbers do, but has at least two places. That includes digits for another step only if that step still needs them with its own money at two places.
-- An amount that was rounded to more than two places keeps them when it's named, or chosen by a cap or a minimum, and even if its rounding changed nothing and was folded. So `$6.079, capped at $10.00` is `$6.079`. A sum or a product of it is shown to the cent.
+- An amount that was rounded to more than two places keeps them when it's named, or chosen by a cap or a minimum, and even if its rounding changed nothing and was folded. So `$6.079, capped at $10.00` is `$6.079`. A sum or a product of it is shown to the cent, unless that's folded into the step that rounds.
 - When a step can't be shown with its money to the cent, its other numbers get more digits first. Then only the amounts that it can't do without get more places, and equal amounts in it get them together.
 - A result of exactly half a cent shows its third place if 15 more digits of its operands don't make the step check, as in `$0.333 × 0.375 ≈ $0.125` for a third of a dollar.
 - The zeros that money gains don't count as places that it was written with, but a step checks by hand to them. So `0.33333 × $600.00` needs five places to give `$200.00`.

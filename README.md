@@ -111,6 +111,7 @@ A quantity prints its own money sign, so don't put another before it. `value` an
 
 - `=` means that the numbers are exact as they're displayed. Any other line has `≈`.
 - Work out a step from its displayed numbers, and round to as many places as its result shows, with halves away from zero. You get that result. This is why `hours` has six places above.
+- A step that rounds ends in `=` and its exact result, with every place that it rounded to. That holds in any unit, even if something trivial such as `× 1` was folded into the step.
 - A result looks the same wherever it's used. The exception is a step that needs over 15 significant digits of it, which shows them and says so.
 - Arithmetic with no name is folded into the formula that uses it. If it's shared, limited or rounded, it gets one step of its own.
 
@@ -133,6 +134,7 @@ Numbers have no size limit. A hundred thousand steps take a second or two to exp
 - An input's number is exact, and is marked `=`. A step's last line is its true value, rounded to the places shown. Each has a percent sign just when it's a percent.
 - The digits that are chosen for an input or a constant are exact in every step that uses it.
 - A step's last line is marked `=` just when it's both the true value and exactly what the displayed operands give.
+- A step that rounds ends in `=`, and shows at least the places that it rounded to.
 - A line with numbers in place of names is marked `=` only if all its numbers are exact.
 - A step for a cap or a minimum has a note, which says that the limit applies just when the amount is beyond it.
 - Leaving out something trivial, such as adding 0, never changes a value, a unit or a percent sign. It never drops an input, a name, a cap or a minimum.

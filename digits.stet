@@ -44,6 +44,8 @@ internal fn choose_digits(drafts: [Draft]) -> List<Working?> {
 // again. This ends, since digits are only added: to an operand up to `max_carried_digits`, and to a
 // result until it's past a tie, or has as many places as its limit.
 fn settle(drafts: [Draft]) -> Wanted {
+  claim every draft in drafts { result.covers_rounding(draft) }
+
   var wanted = Wanted.at_first(drafts), is_waiting = List.filled(drafts.size, true)
   showing = steps_by_key(drafts, wanted)
 
@@ -77,11 +79,12 @@ fn steps_by_key(drafts: [Draft], wanted: Wanted) -> Map<Key, List<Size>> {
 }
 
 // Whether these numbers are for this step's formula, and for its true operands and result. Those
-// that the program gave are exact.
+// that the program gave are exact, and a rounding has all its places.
 internal spec fn is_working_of(working: Working, draft: Draft) -> Bool {
   draft.formula == working.formula
     and working.answer == draft.node.exact
     and working.operands == draft.operands.map(operand => operand.node.exact)
+    and working.answer_figure.places >= working.formula.rounded_places()
     and every at, operand in draft.operands {
       not operand.node.is_given() or working.figures[at].ratio().equals(operand.node.exact.ratio())
     }
@@ -109,10 +112,23 @@ internal fn usual_figure(node: Node) -> Figure {
 type Key = value(Fraction) | cents(Digest)
 
 // The places that each number needs. The amounts in `in_full` aren't cut to the cent, since they're
-// part of a rounding.
-type Wanted { places: Map<Key, Size> = Map(), in_full: Set<Digest> = Set() }
+// part of a rounding. The result of a step that rounds has all the places in `rounded_to`, even
+// those that are zeros.
+type Wanted {
+  places: Map<Key, Size> = Map(),
+  in_full: Set<Digest> = Set(),
+  rounded_to: Map<Digest, Size> = Map(),
+}
+
+spec fn Wanted.covers_rounding(self, draft: Draft) -> Bool {
+  @rounded_places(draft.node) >= (draft.formula?.rounded_places() else 0)
+}
+
+fn Wanted.rounded_places(self, node: Node) -> Size { @rounded_to.get(node.digest) else 0 }
 
 fn Wanted.at_first(drafts: [Draft]) -> Wanted {
+  claim every draft in drafts { result.covers_rounding(draft) }
+
   var wanted = Wanted {}
   for draft in drafts {
     _ = wanted.raise(:value(draft.node.exact), first_places(draft.node))
@@ -122,6 +138,8 @@ fn Wanted.at_first(drafts: [Draft]) -> Wanted {
       wanted.in_full.add(amount.digest)
 
       // The result may only be the rounded amount by way of something trivial, as in a sum of one.
+      _ = wanted.raise(:value(draft.node.exact), places)
+      wanted.rounded_to[draft.node.digest] = max(places, wanted.rounded_places(draft.node))
       if places > cent_places { wanted.in_full.add(draft.node.digest) }
     }
 
@@ -172,9 +190,25 @@ fn Wanted.carry_back(edit self, draft: Draft, working: Working) -> List<Key> {
 
 fn Wanted.places_of(self, node: Node) -> Size { @fitted(node, @places_for(@key_of(node))) }
 
-// Money that's shown to the cent gets no spare places, and no zeros after its cents.
+fn Wanted.operand_places(self, draft: Draft) -> List<Size> {
+  claim shows_given(draft, result)
+
+  var places = List<Size>()
+  for operand in draft.operands { places.push(@places_of(operand.node)) }
+  places
+}
+
 fn Wanted.fitted(self, node: Node, places: Size) -> Size {
-  if not @is_in_cents(node) { return fitted(node, places) }
+  claim result >= @rounded_places(node)
+  claim if node.is_given() { fits_in(node.exact, result) }
+
+  fewest = if @is_in_cents(node) { fitted_to_cents(node, places) } else { fitted(node, places) }
+  proof figure.fits_in_more(node.exact, fewest, max(fewest, @rounded_places(node)))
+  max(fewest, @rounded_places(node))
+}
+
+// Money that's shown to the cent gets no spare places, and no zeros after its cents.
+fn fitted_to_cents(node: Node, places: Size) -> Size {
   shown = Figure.of(node.exact, places)
   if shown.is_exactly(node.exact) { max(cent_places, shown.needed_places()) } else { places }
 }
@@ -205,7 +239,10 @@ fn fitted(node: Node, wanted: Size) -> Size {
 // Returns numbers for a step that check by hand. Money's result may need more places than its cents
 // for that, or so as not to read "capped at $0.125 ≈ $0.13".
 fn search(draft: Draft, formula: Formula, wanted: Wanted) -> Working {
-  claim if draft.formula == formula { is_working_of(result, draft) }
+  claim if draft.formula == formula and wanted.covers_rounding(draft) {
+    is_working_of(result, draft)
+  }
+
   claim if draft.node.measure.unit.is_money() { result.keeps_to_limit() }
 
   var answer_places = wanted.places_of(draft.node)
@@ -232,10 +269,12 @@ fn add_digits(
   answer_places: Size,
   holds_cents: Bool,
 ) -> Working? {
-  claim if draft.formula == formula and result is some(found) { is_working_of(found, draft) }
+  claim if draft.formula == formula and answer_places >= formula.rounded_places() {
+    if result is some(found) { is_working_of(found, draft) }
+  }
 
   values = draft.operands.map(operand => operand.node.exact)
-  var places = draft.operands.map(operand => wanted.places_of(operand.node)), added = 0
+  var places = wanted.operand_places(draft), added = 0
   loop {
     invariant shows_given(draft, places)
 

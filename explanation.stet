@@ -7,7 +7,7 @@ import ./formula { Term }
 import ./limit { Limit }
 import ./measure { Measure, has_percent_sign, is_rounded_text, shown_ratio, shows }
 import ./outline { Draft }
-import ./working { Working }
+import ./working { Working, rounding_is_exact }
 
 // A step only uses the inputs, and the steps before it.
 pub data Explanation { inputs: List<Input>, steps: List<Step> }
@@ -133,6 +133,7 @@ fn write_step(draft: Draft, working: Working, drafts: [Draft], results: [Figure]
     notes.insert(0, verdict(limit, names, working.operands[0].compare(working.operands[1])))
   }
 
+  proof rounding_is_exact(working)
   lines = lines_of(working, names, figures, draft.node.measure)
   Step { name: "{draft.name}", lines, notes }
 }

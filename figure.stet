@@ -34,6 +34,14 @@ internal proof fn fits_in_more(value: Fraction, fewer: Size, more: Size) {
   if fewer < more and fits_in(value, fewer) { fits_in_more(value, fewer, more - 1) }
 }
 
+// A value that fits in some places is shown exactly by those or more.
+internal proof fn exact_if_it_fits(shown: Figure, value: Fraction, places: Size) {
+  require shown.is_rounding_of(value, :half_up), shown.places >= places
+  claim if fits_in(value, places) { shown.ratio().equals(value.ratio()) }
+
+  fits_in_more(value, places, shown.places)
+}
+
 // A figure that's exact has enough places.
 internal proof fn exact_figure_fits(shown: Figure, value: Fraction) {
   claim if shown.ratio().equals(value.ratio()) { fits_in(value, shown.places) }

@@ -123,6 +123,11 @@ fn Expression.by_hand(self, figures: [Figure]) -> Fraction? {
   }
 }
 
+// This is 0 for a formula that doesn't round.
+internal spec fn Formula.rounded_places(self) -> Size {
+  if self is :rounded(places, _) { places } else { 0 }
+}
+
 // Whether "formula = outcome" is exactly true of these operands.
 internal spec fn Formula.comes_to(self, operands: [Ratio], outcome: Fraction) -> Bool {
   match self {

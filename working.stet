@@ -41,6 +41,8 @@ internal fn Working.check(
     working.formula == formula and working.operands == operands and working.answer == answer
   }
 
+  claim if result is some(working) { working.answer_figure.places == answer_places }
+
   // An operand that fits its places is displayed exactly.
   claim if result is some(working) {
     every at, operand in operands {
@@ -89,4 +91,19 @@ internal fn Working.is_answer_exact(self) -> Bool {
       and @answer_figure.ratio().equals(@answer.ratio()))
 
   @answer_figure.is_exactly(@by_hand) and @answer_figure.is_exactly(@answer)
+}
+
+// What a step rounded to is exact, both truly and by hand, once it has the places it was rounded
+// to.
+internal proof fn rounding_is_exact(working: Working) {
+  claim if working.formula is :rounded(places, _)
+      and working.answer_figure.places >= places
+      and fits_in(working.answer, places) {
+    working.is_answer_exact()
+  }
+
+  if working.formula is :rounded(places, _) and working.answer_figure.places >= places {
+    figure.exact_if_it_fits(working.answer_figure, working.answer, places)
+    figure.exact_if_it_fits(working.answer_figure, working.by_hand, places)
+  }
 }

@@ -73,6 +73,7 @@ pub fn History.is_given(self, at: Size) -> Bool {
 // Whether it's an amount that was rounded to more than two places, and then only named or limited.
 pub fn History.is_finely_rounded(self, at: Size) -> Bool {
   event = @events[at]
+  if not event.value.is_money() { return false }  // A limit can make money of a plain zero.
   match event.action {
     :named(_) => @is_finely_rounded(event.operands[0])
     :operation("cap" | "minimum") => {
