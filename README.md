@@ -115,7 +115,7 @@ A quantity prints its own money sign, so don't put another before it. `value` an
 - A result looks the same wherever it's used. The exception is a step that needs over 15 significant digits of it, which shows them and says so.
 - Arithmetic with no name is folded into the formula that uses it. If it's shared, limited or rounded, it gets one step of its own.
 
-Numbers have no size limit. A hundred thousand steps take a second or two to explain, but a fraction that's never rounded keeps growing. Ten years of unrounded daily interest takes about ten seconds to compute, and twice the years take about eight times as long.
+Numbers have no size limit. A hundred thousand steps take a second or two to explain, but a fraction that's never rounded keeps growing. A total of 20,000 sales, each divided by its own exchange rate, takes about three seconds and 600 MB to compute and explain, and twice the sales take about four times as much of both. Ten years of unrounded daily interest takes about three seconds to compute, and twice the years take about eight times as long.
 
 ## What's proved, and what isn't
 
@@ -146,7 +146,7 @@ Numbers have no size limit. A hundred thousand steps take a second or two to exp
 **Where the proofs stop, and there are only tests:**
 - That no input, name, cap or minimum is missing from an explanation, and that shared work appears once.
 - That a result looks the same wherever it's used, unless the step says that it doesn't.
-- That `explain` always finishes, and fails only for a duplicate name. That its time grows in step with the number of steps, while the numbers stay short.
+- That `explain` always finishes, and fails only for a duplicate name. That its time grows in step with the number of steps, while the numbers stay short. That arithmetic on a long fraction and a short one takes time in step with their digits.
 - Writing a formula as text, with its names, constants, figures and parentheses in the right places. The wording of notes, and the layout of the page.
 - Reading and writing a unit as text: that a number gets the unit that was written and shows the one that it has, where money signs and commas go, what's malformed, and that a printed number can be given back. That the order of a unit's parts doesn't matter, and that parts which cancel leave nothing behind.
 - That a plain zero gets its own step where it would look like an unlike term.

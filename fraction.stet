@@ -86,16 +86,45 @@ internal fn Fraction.apply(self, operator: Operator, other: Fraction) -> Fractio
     value.ratio().equals(@ratio().combined(operator, other.ratio()))
   }
 
-  a = @numerator
-  b = @denominator
-  c = other.numerator
-  d = other.denominator
   match operator {
-    :plus => Fraction.of(a.mul(d).add(c.mul(b)), b.mul(d))
-    :minus => Fraction.of(a.mul(d).sub(c.mul(b)), b.mul(d))
-    :times => Fraction.of(a.mul(c), b.mul(d))
-    :divided_by => if c.is_zero() { none } else { Fraction.of(a.mul(d), b.mul(c)) }
+    :plus => @plus(other)
+    :minus =>
+      @plus(Fraction { numerator: other.numerator.neg(), denominator: copy other.denominator })
+    :times => @times(other)
+    :divided_by => if other.numerator.is_zero() { none } else { @times(other.inverse()) }
   }
+}
+
+// Finding a common divisor takes far longer for two long numbers than for a long and a short one.
+// So `plus` and `times` cancel before they multiply, and never reduce their whole result.
+fn Fraction.plus(self, other: Fraction) -> Fraction {
+  claim result.ratio().equals(@ratio().combined(:plus, other.ratio()))
+
+  common = @denominator.magnitude.gcd(other.denominator.magnitude).to_integer()
+  left = exact_quotient(@denominator, common)
+  right = exact_quotient(other.denominator, common)
+
+  // Only what the denominators have in common can cancel with this numerator.
+  part = Fraction.of(@numerator.mul(right).add(other.numerator.mul(left)), common)
+  Fraction { numerator: part.numerator, denominator: part.denominator.mul(left).mul(right) }
+}
+
+fn Fraction.times(self, other: Fraction) -> Fraction {
+  claim result.ratio().equals(@ratio().combined(:times, other.ratio()))
+
+  a = Fraction.of(@numerator, other.denominator)
+  b = Fraction.of(other.numerator, @denominator)
+  Fraction {
+    numerator: a.numerator.mul(b.numerator),
+    denominator: a.denominator.mul(b.denominator),
+  }
+}
+
+fn Fraction.inverse(self) -> Fraction {
+  proved require @numerator.value() != 0
+
+  numerator = if @numerator.negative { @denominator.neg() } else { copy @denominator }
+  Fraction { numerator, denominator: @numerator.abs() }
 }
 
 // Returns -1, 0 or 1 as this number is less than, equal to or greater than `other`.

@@ -30,3 +30,14 @@ test "`==` agrees with compare" (a: i8, b: i8, c: i8, d: i8) {
   expect (fraction(a, b) == fraction(c, d)) == (fraction(a, b).compare(fraction(c, d)) == 0)
   expect fraction(Int(a) * d, Int(b) * d) == fraction(a, b)
 }
+
+test "each operation gives its result in lowest terms" {
+  operator = each(Operator.all)
+  fractions = List.filled_by(25 * 12, at => fraction(at % 25 - 12, 1 + at / 25))
+  for a in fractions {
+    for b in fractions {
+      outcome = a.apply(operator, b) else continue
+      expect outcome == Fraction.of(outcome.numerator, outcome.denominator)
+    }
+  }
+}
