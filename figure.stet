@@ -159,14 +159,19 @@ internal fn Figure.needed_places(self) -> Size {
     if @ratio().equals(value.ratio()) { fits_in(value, result) }
   }
 
-  ten = Integer.from_int(10)
-  var shorter = self
-  while shorter.places > 0 {
-    invariant shorter.ratio().equals(@ratio())
+  // The stride grows, for the rare figure that ends in thousands of zeros.
+  var shorter = self, stride: Size = min(1, @places)
+  while stride > 0 {
+    invariant shorter.ratio().equals(@ratio()) and stride <= shorter.places
 
-    division = shorter.units.div_rem_truncated(ten) else never
-    if not division.remainder.is_zero() { break }
-    shorter = Figure { units: division.quotient, places: shorter.places - 1 }
+    division = shorter.units.div_rem_truncated(power_of_ten(stride)) else never
+    if division.remainder.is_zero() {
+      proof powers_multiply(shorter.places - stride, stride)
+      shorter = Figure { units: division.quotient, places: shorter.places - stride }
+      stride = min(2 * stride, shorter.places)
+    } else {
+      stride /= 2
+    }
   }
 
   prove every value: Fraction {
@@ -222,6 +227,13 @@ proof fn same_quotient(units: Int, a: Int, b: Int, c: Int, d: Int, rounding: Rou
   claim big.is_rounded_quotient(units, c, d, rounding)
 
   prove (a < 0) == (c < 0)
+}
+
+proof fn powers_multiply(a: Size, b: Size) {
+  claim big.power(10, a + b) == big.power(10, a) * big.power(10, b)
+  decreases b
+
+  if b > 0 { powers_multiply(a, b - 1) }
 }
 
 proof fn exact_division(dividend: Int, divisor: Int, quotient: Int) {

@@ -58,3 +58,10 @@ test "a figure is exact only if no digit was lost" {
   expect not Figure.of(value, 2).is_exactly(value)
   expect Figure.of(value, each(3, 4)).is_exactly(value)
 }
+
+test "a figure needs its places up to the last that isn't 0" {
+  zeros = "0".repeat(each(0, 1, 2, 3, 6, 7, 8, 100, 20_000))
+  expect ["0.", "100.", "-1.5", "0.001", "10.0203"].map(
+    text => figure("{text}{zeros}").needed_places()
+  ) == [0, 0, 1, 3, 4]
+}
