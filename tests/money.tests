@@ -297,3 +297,33 @@ test "a given amount prints by itself with two places, or as many more as it nee
   expect ["$0.1250", "-€1250.505", "£7.500", "$5"].map(text => "{constant(text)}")
     == ["$0.125", "-€1,250.505", "£7.50", "$5.00"]
 }
+
+test "a given cap or minimum keeps its places when it's the answer" {
+  due = input("fee", "$5").at_most(input("limit", "$0.125")).named("due")
+  expect steps([due]) == ["due = $5.00, capped at $0.125 = $0.125"] and "{due}" == "$0.125"
+
+  least = input("fee", "$0.05").at_least(input("least", "$0.124")).named("due")
+  expect steps([least]) == ["due = $0.05, with a minimum of $0.124 = $0.124"]
+  expect "{least}" == "$0.124"
+}
+
+test "a given amount keeps its places under a name, or a limit that leaves it alone" {
+  price = input("price", "$1.4590").named("list price").at_most(share()).named("paid")
+  expect "{price}" == "$1.459"
+  expect steps([price]) == [
+    "list price = price = $1.459",
+    "share = $10.00 ÷ 3 ≈ $3.33",
+    "paid ≈ $1.459, capped at $3.33 = $1.459",
+  ]
+}
+
+test "an amount that just reaches a given limit has that limit's places" {
+  (eighth, limit) = (over("$1", "8"), constant("$0.125"))
+  expect "{eighth.at_most(limit)} {limit.at_most(eighth)}" == "$0.125 $0.125"
+  expect "{eighth.rounded(5, :up).at_most(limit)}" == "$0.12500"
+}
+
+test "an answer that was worked out prints to the cent, even as a limit or within one" {
+  expect "{constant("$5").at_most(over("$1", "8"))}" == "≈ $0.13"
+  expect "{over("$0.63", "5").at_most(constant("$0.127"))}" == "≈ $0.13"
+}
