@@ -72,6 +72,7 @@ spec fn Step.states(self, draft: Draft) -> Bool {
   @name == draft.name.text()
     and is_rounded_text(last.text, draft.node.exact)
     and (last.sign == :approximately or shown_ratio(last.text).equals(draft.node.exact.ratio()))
+    and (not draft.node.is_given() or shown_ratio(last.text).equals(draft.node.exact.ratio()))
     and has_percent_sign(last.text) == draft.node.measure.is_percent
     and @says_which_side(draft)
     and last.shows_any_rounding(draft)

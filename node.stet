@@ -37,7 +37,8 @@ internal type Node {
   claim @kind.gives_measure(@operands, @measure)
 
   // Money that the program gave has places that show it exactly.
-  claim (@given_places is not none) == (@is_given() and @measure.unit.is_money())
+  claim (@given_places is not none)
+    == (@measure.unit.is_money() and @kind.gives_given_amount(@operands, @exact))
   claim if @given_places is some(places) { fits_in(@exact, places) }
 
 spec fn Kind.gives(self, operands: [Frozen<Node>], value: Fraction, places: Size) -> Bool {
@@ -67,8 +68,20 @@ internal spec fn Kind.gives_measure(self, operands: [Frozen<Node>], measure: Mea
   }
 }
 
+// An amount that the program gave is still that amount after a name or a limit hands it on.
+spec fn Kind.gives_given_amount(self, operands: [Frozen<Node>], value: Fraction) -> Bool {
+  match self {
+    :constant | :input(_) => true
+    :named(_) | :limited(_) =>
+      operands.any(operand => operand.exact == value and operand.given_places is not none)
+    :as_percent | :arithmetic(_) | :rounded(_, _) => false
+  }
+}
+
 // Whether the program gave this number, and so has to see it exactly.
-internal spec fn Node.is_given(self) -> Bool { @kind is :constant | :input(_) }
+internal spec fn Node.is_given(self) -> Bool {
+  @kind is :constant | :input(_) or @given_places is not none
+}
 
 internal spec fn Node.fits_anything(self) -> Bool {
   @exact.numerator.value() == 0 and @measure.unit.is_empty() and not @measure.is_percent

@@ -66,8 +66,13 @@ fn History.shown_for(self, at: Size) -> Size {
   shown
 }
 
+// Whether it's an input or a constant, or such an amount of money that was only named or limited.
 pub fn History.is_given(self, at: Size) -> Bool {
-  @events[at].action is :constant(_) | :input(_, _)
+  event = @events[at]
+  if event.action is :constant(_) | :input(_, _) { return true }
+  event.action is :named(_) | :operation("cap" | "minimum")
+    and event.value.is_money()
+    and event.operands.any(operand => @events[operand].value == event.value and @is_given(operand))
 }
 
 // Whether it's an amount that was rounded to more than two places, and then only named or limited.
@@ -107,7 +112,10 @@ pub fn History.check_mentions(self, answers: [Size], known: Map<Text, Known>) {
         values[name] = event.value
         mentions.push(number)
       }
-      :named(name) => values[name] = event.value
+      :named(name) => {
+        values[name] = event.value
+        if @is_given(at) { expect read_measured(known[name].shown) == event.value }
+      }
       :operation(word) => mentions.push(word)
     }
 
