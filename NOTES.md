@@ -1,7 +1,7 @@
 # Notes
 
 ## Open questions
-None.
+- **Should a worked-out amount that's just within a given limit print more places by itself?** `$0.63 ÷ 5` is $0.126, so a cap of `$0.127` leaves it alone, and it prints as `≈ $0.13`. We keep to the cent, as the ticket says of amounts that are worked out. An explanation never shows a result beyond its displayed limit. The alternative is to add places until the answer is within the limit.
 
 ## Rules that must always hold
 1. The answer is exact. Nothing is rounded unless the program asked for it.
@@ -31,6 +31,7 @@ None.
 - An amount of money is a number whose whole unit is `$`, `€` or `£`. One that's worked out is shown to the cent, with the exceptions that README.md gives. Less than half a cent is then `≈ $0.00`, with no minus.
 - Where two places would break a rule above, the rule is kept, and money shows more places. `$3.33 × 3` doesn't give `$10.00` by hand, so it's `$3.333 × 3`. A calculation whose amounts are all whole cents never meets this.
 - An amount of money that's worked out and about to be rounded, or that the program rounded to more than two places, gets its digits as other numbers do, but has at least two places. That includes digits for another step only if that step still needs them with its own money at two places.
+- An amount that equals its cap or minimum counts as given if either of the two was. A given amount that's only multiplied by 1, or is the one term of a sum, counts as worked out.
 - An amount that was rounded to more than two places keeps them when it's named, or chosen by a cap or a minimum, and even if its rounding changed nothing and was folded. So `$6.079, capped at $10.00` is `$6.079`. A sum or a product of it is shown to the cent, unless that's folded into the step that rounds.
 - When a step can't be shown with its money to the cent, its other numbers get more digits first. Then only the amounts that it can't do without get more places, and equal amounts in it get them together.
 - A result of exactly half a cent shows its third place if 15 more digits of its operands don't make the step check, as in `$0.333 × 0.375 ≈ $0.125` for a third of a dollar.

@@ -78,7 +78,7 @@ An amount of money is a number whose whole unit is `$`, `€` or `£`. One that 
 
 | Number | Shown as | Examples |
 |-|-|-|
-| An amount that's an input or a constant | Exactly, with two places or as many more as its value needs | `$5.00`, `$1.459`, and `£7.50` for `£7.500` |
+| An amount that's an input or a constant, even after it's named, or chosen by a cap or a minimum | Exactly, with two places or as many more as its value needs | `$5.00`, `$1.459`, and `£7.50` for `£7.500` |
 | One that's worked out, even as a sum or a product of those | Two places, filled out with zeros or rounded with halves away from zero | `-€1,250.50`, `≈ $3.33` |
 | One that's worked out and about to be rounded | At least two places, and the further ones that show what the rounding does | `$6.0786, rounded to 2 places` |
 | One that the program rounded to more than two places | Those places, which it keeps under a name, a cap or a minimum | `$6.079` |
@@ -89,7 +89,9 @@ An amount of money is a number whose whole unit is `$`, `€` or `£`. One that 
 
 - A step has to check by hand. `$3.33 × 3` isn't `$10.00`, so it's `$3.333 × 3 ≈ $10.00`. For the same reason, a result of exactly half a cent may be shown in full.
 - A cap or a minimum has to show which side applies, as in `$3.333, capped at $3.33`.
-- A result mustn't seem to be beyond its limit, as `$0.13` would under a cap of `$0.125`.
+- A result mustn't seem to be beyond its limit, as `$0.13` would under a cap that's displayed as `$0.125`.
+
+`$5` capped at the input `$0.125` prints by itself as `$0.125`. **But if the limit was itself worked out, an answer that's printed by itself is rounded to the cent,** and may seem to be beyond it. `$5` capped at `$1 ÷ 8` prints as `≈ $0.13`. So does an amount of $0.126 that was worked out, under a cap of `$0.127`.
 
 ## What a caller must handle
 
@@ -126,13 +128,13 @@ Numbers have no size limit. A hundred thousand steps take a second or two to exp
 - `plus`, `minus`, `sum`, `at_most` and `at_least` fail just when two of their quantities have different units and neither is a plain zero. Otherwise the result has their unit. It also follows the rule for percent signs, though for `sum` that's only tested.
 - `times` and `product` add the powers of each part of a unit, and `divided_by` subtracts them. Naming and rounding keep a unit or a percent sign, and `as_percent` fails just when there's a unit.
 - `to_decimal` gives the exact answer if the type can hold it, and none otherwise.
-- A quantity that's printed by itself is its true value, rounded to the places shown. It has `≈` just when that isn't exact, which an input or a constant always is. Money that's shown to the cent has two places, and any other number with `$`, `€` or `£` before its digits has at least two. Which numbers count as money is only tested, here and below.
+- A quantity that's printed by itself is its true value, rounded to the places shown. It has `≈` just when that isn't exact, which an input or a constant always is. So is an amount of money that's one of those, and was only named or chosen by a cap or a minimum. Money that's shown to the cent has two places, and any other number with `$`, `€` or `£` before its digits has at least two. Which numbers count as money is only tested, here and below.
 
 **Proved of an explanation's parts.** `explain` collects a quantity's history, divides it into steps, chooses digits and writes the lines. These proofs are about those jobs one at a time. That it collects the whole history and returns what it wrote is only tested, and so is the text of every line but a step's last.
 - A step's formula gives the step's true value from its true operands, and the step's unit from their units. Each operand is a constant, or is explained earlier.
 - Each input and named result that was collected is listed once, under its name, and no two of them have the same name.
 - An input's number is exact, and is marked `=`. A step's last line is its true value, rounded to the places shown. Each has a percent sign just when it's a percent.
-- The digits that are chosen for an input or a constant are exact in every step that uses it.
+- The digits that are chosen for an input or a constant are exact in every step that uses it. An amount of money that's one of those stays exact when it's named or chosen by a cap or a minimum, both in that step's last line and where it's used.
 - A step's last line is marked `=` just when it's both the true value and exactly what the displayed operands give.
 - A step that rounds ends in `=`, and shows at least the places that it rounded to.
 - A line with numbers in place of names is marked `=` only if all its numbers are exact.

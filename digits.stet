@@ -84,10 +84,15 @@ internal spec fn is_working_of(working: Working, draft: Draft) -> Bool {
   draft.formula == working.formula
     and working.answer == draft.node.exact
     and working.operands == draft.operands.map(operand => operand.node.exact)
-    and working.answer_figure.places >= working.formula.rounded_places()
+    and shows_result(draft, working.answer_figure.places)
     and every at, operand in draft.operands {
       not operand.node.is_given() or working.figures[at].ratio().equals(operand.node.exact.ratio())
     }
+}
+
+spec fn shows_result(draft: Draft, places: Size) -> Bool {
+  places >= (draft.formula?.rounded_places() else 0)
+    and (not draft.node.is_given() or places >= draft.node.filled_places())
 }
 
 spec fn shows_given(draft: Draft, places: [Size]) -> Bool {
@@ -200,7 +205,9 @@ fn Wanted.operand_places(self, draft: Draft) -> List<Size> {
 
 fn Wanted.fitted(self, node: Node, places: Size) -> Size {
   claim result >= @rounded_places(node)
-  claim if node.is_given() { fits_in(node.exact, result) }
+  claim if node.is_given() {
+    result >= node.filled_places() and fits_in(node.exact, result)
+  }
 
   fewest = if @is_in_cents(node) { fitted_to_cents(node, places) } else { fitted(node, places) }
   proof figure.fits_in_more(node.exact, fewest, max(fewest, @rounded_places(node)))
@@ -269,7 +276,7 @@ fn add_digits(
   answer_places: Size,
   holds_cents: Bool,
 ) -> Working? {
-  claim if draft.formula == formula and answer_places >= formula.rounded_places() {
+  claim if draft.formula == formula and shows_result(draft, answer_places) {
     if result is some(found) { is_working_of(found, draft) }
   }
 

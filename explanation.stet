@@ -134,7 +134,13 @@ fn write_step(draft: Draft, working: Working, drafts: [Draft], results: [Figure]
     notes.insert(0, verdict(limit, names, working.operands[0].compare(working.operands[1])))
   }
 
-  proof rounding_is_exact(working)
+  proof {
+    rounding_is_exact(working)
+    if draft.node.is_given() {
+      figure.exact_if_it_fits(working.answer_figure, working.answer, draft.node.filled_places())
+    }
+  }
+
   lines = lines_of(working, names, figures, draft.node.measure)
   Step { name: "{draft.name}", lines, notes }
 }

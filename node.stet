@@ -120,7 +120,12 @@ internal fn record(
 
   for operand in operands { hash.add(operand.digest) }
   is_finely_rounded = measure.unit.is_money() and kind.gives_finely_rounded(operands, exact)
-  given_places = if measure.unit.is_money() { kind.given_places(exact, min_places) } else { none }
+  given_places = if measure.unit.is_money() {
+    kind.given_places(operands, exact, min_places)
+  } else {
+    none
+  }
+
   digest = hash.digest()
   Frozen.of(Node {
     kind,
@@ -134,11 +139,18 @@ internal fn record(
   })
 }
 
-fn Kind.given_places(self, value: Fraction, written_places: Size) -> Size? {
+// If an amount ties with its limit, either of them will do, so that it can't seem to be beyond it.
+fn Kind.given_places(self, operands: [Frozen<Node>], value: Fraction, written: Size) -> Size? {
   match self {
-    :constant | :input(_) => Figure.of(value, written_places).needed_places()
-    :named(_) | :as_percent | :arithmetic(_) | :limited(_) | :rounded(_, _) => none
+    :constant | :input(_) => Figure.of(value, written).needed_places()
+    :named(_) | :limited(_) =>
+      (try operands.first_where(operand => operand.is_given_amount(value))).given_places
+    :as_percent | :arithmetic(_) | :rounded(_, _) => none
   }
+}
+
+fn Node.is_given_amount(self, value: Fraction) -> Bool {
+  @given_places is not none and @exact == value
 }
 
 // A name or a limit hands on an amount that it was given, but arithmetic makes a new one.
@@ -168,7 +180,9 @@ internal fn Node.is_in_cents(self) -> Bool {
 internal fn Node.filled_places(self) -> Size {
   claim if @is_given() { fits_in(@exact, result) }
 
-  places = @given_places else @min_places
+  given = @given_places else @min_places
+  places = if @is_finely_rounded { max(given, @min_places) } else { given }
+  proof figure.fits_in_more(@exact, given, places)
   proof figure.fits_in_more(@exact, places, max(places, cent_places))
   if @measure.unit.has_cents() { max(places, cent_places) } else { places }
 }

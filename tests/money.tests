@@ -85,7 +85,8 @@ test "money that was rounded to more than two places keeps them" {
 test "a limit hands on an amount's places, and arithmetic doesn't" {
   tax = exact_tax().rounded(3, :half_up)
   expect "{tax.at_most(constant("$10"))} {constant("$10").at_most(tax)}" == "$6.079 $6.079"
-  expect "{tax.at_most(constant("$5.125"))} {tax.plus(constant("$1"))}" == "≈ $5.13 ≈ $7.08"
+  expect "{tax.at_most(constant("$5.125"))}" == "$5.125"
+  expect "{tax.at_most(over("$41", "8"))} {tax.plus(constant("$1"))}" == "≈ $5.13 ≈ $7.08"
   expect "{tax.rounded(2, :down)}" == "$6.07"
 }
 
