@@ -1,6 +1,6 @@
 // What a program rounded to is on the page, whatever is folded around it.
 
-import showwork { Quantity, constant, from_int, from_int_in, input, product, sum }
+import showwork { Line, Quantity, constant, from_int, from_int_in, input, product, sum }
 import ./measured { places_shown, read_measured }
 import ./reader { check_explanation }
 
@@ -71,4 +71,30 @@ test "any rounding is shown exactly, whatever is folded into its step" (
     shown = check_explanation("{used.explain()}")["result"].shown
     expect read_measured(shown) == read_measured("{rounded}") and places_shown(shown) >= places
   }
+}
+
+fn tax_to_six_places(subtotal: Str) -> Quantity {
+  input("subtotal", subtotal).times(input("rate", "8.25%")).rounded(6, :half_up)
+}
+
+test "an amount keeps the places that it was rounded to, whichever side a limit chooses" {
+  tax = tax_to_six_places("$1,234.57")
+  (limited, last_lines) = each(
+    (tax.at_most(constant("$100")), ["= $101.852025, capped at $100.00", "= $100.00"]),
+    (tax.at_most(constant("$200")), ["= $101.852025, capped at $200.00", "= $101.852025"]),
+    (tax.at_least(constant("$150")), ["= $101.852025, with a minimum of $150.00", "= $150.00"]),
+  )
+
+  expect ending(limited.named("tax")) == last_lines.map(line => Text(line))
+  expect limited.explain().steps[0].lines.last() == Line { sign: :equals, text: "$101.852025" }
+}
+
+test "so does a number that isn't money" {
+  expect ending(tax_to_six_places("1234.57 kg").at_most(constant("100 kg")))
+    == ["= 101.852025 kg, capped at 100 kg", "= 100 kg"]
+}
+
+test "an order of one item shows a price that its rounding didn't change" {
+  expect ending(tax_to_six_places("$1,234.57").times(from_int(1)))
+    == ["= $1,234.57 × 8.25%", "= $101.852025"]
 }
