@@ -33,7 +33,7 @@ test "a step that rounds shows the zeros that it rounded to" {
   expect ending(input("x", number).rounded(4, :down).rounded(1, :up))[1] == result
 }
 
-const units: List<Text> = ["$", "£", "$/h", "¥", "BTC", "%", ""]
+const units_and_percent: List<Text> = ["$", "£", "$/h", "¥", "BTC", "%", ""]
 
 type Places = Int where 0 <= it <= 20
 
@@ -59,7 +59,7 @@ test "any rounding is shown exactly, whatever is folded into its step" (
   rounding: Round,
   folded: List<Trivial>,
 ) {
-  for unit in units {
+  for unit in units_and_percent {
     // No quotient by 7 of this has a last digit, so the rounding always changes it.
     amount = from_int_in(7 * Int(top) + 1, unit).divided_by(from_int(7))
     rounded = (if unit == "%" { amount.as_percent() } else { amount }).rounded(places, rounding)
@@ -97,4 +97,37 @@ test "so does a number that isn't money" {
 test "an order of one item shows a price that its rounding didn't change" {
   expect ending(tax_to_six_places("$1,234.57").times(from_int(1)))
     == ["= $1,234.57 × 8.25%", "= $101.852025"]
+}
+
+type Use = amount_of_cap | amount_of_minimum | cap | minimum | term | name | rounding
+
+fn Use.of(self, number: Quantity, other: Quantity) -> Quantity {
+  match self {
+    :amount_of_cap => number.at_most(other)
+    :amount_of_minimum => number.at_least(other)
+    :cap => other.at_most(number)
+    :minimum => other.at_least(number)
+    :term => number.named("term").plus(other)
+    :name => number.named("name")
+    :rounding => number.rounded(0, :up)
+  }
+}
+
+test "a number that was rounded is on the page exactly, even if the rounding changed nothing" (
+  units: i32,
+  other: i16,
+  places: Places,
+  use: Use,
+  folded: List<Trivial>,
+) {
+  for unit in units_and_percent {
+    quotient = from_int_in(units, unit).divided_by(input("scale", "1{"0".repeat(places)}"))
+    amount = if unit == "%" { quotient.as_percent() } else { quotient }
+    var rounded = amount.rounded(places, :half_up)
+    for trivial in folded { rounded = trivial.of(rounded, places) }
+
+    known = check_explanation("{use.of(rounded, from_int_in(other, unit)).explain()}")
+    exact = read_measured("{amount.rounded(places, :half_up)}")
+    expect known.any((_, result) => read_measured(result.shown) == exact)
+  }
 }
