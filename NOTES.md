@@ -32,7 +32,8 @@
 - Where two places would break a rule above, the rule is kept, and money shows more places. `$3.33 × 3` doesn't give `$10.00` by hand, so it's `$3.333 × 3`. A calculation whose amounts are all whole cents never meets this.
 - An amount of money that's worked out and about to be rounded, or that the program rounded to more than two places, gets its digits as other numbers do, but has at least two places. That includes digits for another step only if that step still needs them with its own money at two places.
 - An amount that equals its cap or minimum counts as given if either of the two was. A given amount that's only multiplied by 1, or is the one term of a sum, counts as worked out.
-- An amount that was rounded to more than two places keeps them when it's named, or chosen by a cap or a minimum, and even if its rounding changed nothing and was folded. So `$6.079, capped at $10.00` is `$6.079`. A sum or a product of it is shown to the cent, unless that's folded into the step that rounds.
+- An amount that was rounded to more than two places keeps them when it's named, or chosen by a cap or a minimum. So `$6.079, capped at $10.00` is `$6.079`. A sum or a product of it is shown to the cent, unless that's trivial and leaves the rounded amount with no step of its own.
+- Where a rounding changed nothing and was folded, the number is still exact wherever it's shown, in any unit. It only gains zeros up to the places that it was rounded to once it's named, or chosen by a cap or a minimum.
 - When a step can't be shown with its money to the cent, its other numbers get more digits first. Then only the amounts that it can't do without get more places, and equal amounts in it get them together.
 - A result of exactly half a cent shows its third place if 15 more digits of its operands don't make the step check, as in `$0.333 × 0.375 ≈ $0.125` for a third of a dollar.
 - The zeros that money gains don't count as places that it was written with, but a step checks by hand to them. So `0.33333 × $600.00` needs five places to give `$200.00`.

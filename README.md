@@ -81,7 +81,7 @@ An amount of money is a number whose whole unit is `$`, `€` or `£`. One that 
 | An amount that's an input or a constant, even after it's named, or chosen by a cap or a minimum | Exactly, with two places or as many more as its value needs | `$5.00`, `$1.459`, and `£7.50` for `£7.500` |
 | One that's worked out, even as a sum or a product of those | Two places, filled out with zeros or rounded with halves away from zero | `-€1,250.50`, `≈ $3.33` |
 | One that's worked out and about to be rounded | At least two places, and the further ones that show what the rounding does | `$6.0786, rounded to 2 places` |
-| One that the program rounded to more than two places | Those places, which it keeps under a name, a cap or a minimum | `$6.079` |
+| One that the program rounded to more than two places | Exactly, even if the rounding changed nothing, and whichever side a cap or a minimum chooses. It keeps its places when it's named or chosen | `$6.079` |
 | Any other number with `$`, `€` or `£` before its digits | At least two places, and never cut to two | `$22.50/h`, `$0.1432/kWh`, `≈ $3.333/h` |
 | Any other number | No zeros from money | `¥1,200`, `5 USD`, `0`, and `1.5` for `$6 ÷ $4` |
 
@@ -153,7 +153,7 @@ Numbers have no size limit. A hundred thousand steps take a second or two to exp
 - Reading and writing a unit as text: that a number gets the unit that was written and shows the one that it has, where money signs and commas go, what's malformed, and that a printed number can be given back. That the order of a unit's parts doesn't matter, and that parts which cancel leave nothing behind.
 - That a plain zero gets its own step where it would look like an unlike term.
 - Which names are refused, quoted or taken to look the same, and the names that are made up for other steps.
-- Which amounts of money keep more than two places, and that the others in an explanation have just two unless a step needs more.
+- That a number which was rounded stays exact outside the step that rounds it, or when that step was folded. That other amounts of money that are worked out have just two places in an explanation, unless a step needs more.
 - That an amount that was given has no more places than its value needs.
 - How many digits other numbers have, and that a `Fraction` is in lowest terms.
 

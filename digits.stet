@@ -143,17 +143,20 @@ fn Wanted.at_first(drafts: [Draft]) -> Wanted {
       wanted.in_full.add(amount.digest)
 
       // The result may only be the rounded amount by way of something trivial, as in a sum of one.
-      _ = wanted.raise(:value(draft.node.exact), places)
+      wanted.keep(draft.node, places)
       wanted.rounded_to[draft.node.digest] = max(places, wanted.rounded_places(draft.node))
-      if places > cent_places { wanted.in_full.add(draft.node.digest) }
     }
 
-    for operand in draft.operands {
-      if operand.keeps_places { wanted.in_full.add(operand.node.digest) }
-    }
+    wanted.keep(draft.node, draft.kept_places)
   }
 
   wanted
+}
+
+// Asks for a number that was rounded to these places to be shown exactly.
+fn Wanted.keep(edit self, node: Node, places: Size) {
+  _ = @raise(:value(node.exact), places)
+  if places > cent_places { @in_full.add(node.digest) }
 }
 
 fn Wanted.is_in_cents(self, node: Node) -> Bool {

@@ -8,9 +8,9 @@ import ./node { Digest, Node }
 // An entry's position in the list that `flatten` returns.
 internal type Id = Size
 
-// `keeps_places` says that it stands in for money that was rounded to over two places, by a
-// rounding that was left out.
-internal data Entry { node: Frozen<Node>, operands: List<Id>, keeps_places: Bool = false }
+// `kept_places` is the most that it was rounded to by a rounding that changed nothing, and so was
+// left out.
+internal data Entry { node: Frozen<Node>, operands: List<Id>, kept_places: Size = 0 }
 
 // Whether each of this entry's operands is one of the first `count` entries, and has the value and
 // the unit that the operation was given.
@@ -63,7 +63,9 @@ internal fn flatten(answers: [Frozen<Node>]) -> List<Entry> fails DuplicateName 
     entry = Entry { node, operands: node.operands.map(operand => id_of(operand, ids, entries)) }
     if entry.unchanged_operand(entries) is some(id) {
       ids[node.digest] = id
-      if node.is_finely_rounded { entries[id].keeps_places = true }
+      if node.kind is :rounded(places, _) {
+        entries[id].kept_places = max(places, entries[id].kept_places)
+      }
     } else {
       ids[node.digest] = entries.size
       entries.push(entry)

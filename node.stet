@@ -26,7 +26,7 @@ internal type Node {
   pub readonly exact: Fraction,
   pub readonly measure: Measure,
   pub readonly min_places: Size,  // Zeros are added up to here, so that a total shows as 25.00.
-  pub readonly is_finely_rounded: Bool,  // It's money that the program rounded to over two places.
+  is_finely_rounded: Bool,  // It's money that the program rounded to over two places.
   given_places: Size?,  // For money that the program gave, it's those that its value needs.
   pub readonly digest: Digest,
 }

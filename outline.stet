@@ -14,7 +14,7 @@ import ./unit { Unit }
 const max_numbers = 12
 
 // `step` is the position of the step that explains this operand. A constant has none.
-internal data Operand { node: Frozen<Node>, step: Size?, keeps_places: Bool }
+internal data Operand { node: Frozen<Node>, step: Size? }
 
 // A step whose digits are yet to be chosen. An input has no formula.
 internal type Draft {
@@ -22,6 +22,7 @@ internal type Draft {
   pub readonly node: Frozen<Node>,
   pub readonly formula: Formula?,
   pub readonly operands: List<Operand>,
+  pub readonly kept_places: Size,  // Its result was rounded to these, which changed nothing.
 }
   // The formula, worked out on its true operands, gives the quantity that the step is named for.
   claim match @formula {
@@ -67,14 +68,15 @@ internal fn outline(entries: [Entry]) -> List<Draft> {
     operands = used.map(each => {
       node = entries[each].node
       step = if node.kind is :constant { none } else { positions[each] }
-      Operand { node, step, keeps_places: entries[each].keeps_places }
+      Operand { node, step }
     })
 
     prove operands.map(operand => operand.node.exact.ratio()) == values_of(used, entries)
     prove operands.map(operand => operand.node.measure.unit) == units_of(used, entries)
     name = entry.node.name() else namer.make_up(id)
     positions[id] = drafts.size
-    drafts.push(Draft { name, node: entry.node, formula, operands })
+    kept_places = kept_places_of(entry, entries, has_step)
+    drafts.push(Draft { name, node: entry.node, formula, operands, kept_places })
   }
 
   drafts
@@ -150,6 +152,22 @@ fn fits_as_zero(inner: Entry, outer: Entry) -> Bool {
     and not inner.is_like(outer)
 }
 
+fn is_folded(id: Id, entries: [Entry], has_step: [Bool]) -> Bool {
+  not has_step[id] and entries[id].node.kind is not :constant
+}
+
+// A step for a name or a percent is the only one to show the result that's folded into it.
+// allow(may-not-terminate): it only looks through a name and a percent.
+fn kept_places_of(entry: Entry, entries: [Entry], has_step: [Bool]) -> Size {
+  if entry.node.kind is :named(_) | :as_percent
+      and entry.operands is [id]
+      and is_folded(id, entries, has_step) {
+    return max(entry.kept_places, kept_places_of(entries[id], entries, has_step))
+  }
+
+  entry.kept_places
+}
+
 // Returns an entry's formula, and adds its operands to `used`.
 // allow(may-not-terminate): it only looks through a name and a percent.
 fn formula_of(entry: Entry, entries: [Entry], has_step: [Bool], edit used: List<Id>) -> Formula? {
@@ -168,8 +186,10 @@ fn formula_of(entry: Entry, entries: [Entry], has_step: [Bool], edit used: List<
     :input(_) => none
     :constant | :named(_) | :as_percent => {
       id = entry.operands[0]
-      is_folded = not has_step[id] and entries[id].node.kind is not :constant
-      if is_folded { return formula_of(entries[id], entries, has_step, edit used) }
+      if is_folded(id, entries, has_step) {
+        return formula_of(entries[id], entries, has_step, edit used)
+      }
+
       used.push(id)
       :arithmetic(:operand(0))
     }
