@@ -331,8 +331,6 @@ fn trimmed(working: Working, draft: Draft, wanted: Wanted) -> Working {
     var places = best.figures.map(shown => shown.places)
     prove every at, shown in best.figures {
       if shown.ratio().equals(best.operands[at].ratio()) { fits_in(best.operands[at], places[at]) }
-    } by {
-      figure.exact_figure_fits(shown, best.operands[at])
     }
 
     for at, operand in draft.operands {

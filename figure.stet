@@ -45,11 +45,6 @@ internal proof fn exact_if_it_fits(shown: Figure, value: Fraction, places: Size)
 // A figure that's exact has enough places.
 internal proof fn exact_figure_fits(shown: Figure, value: Fraction) {
   claim if shown.ratio().equals(value.ratio()) { fits_in(value, shown.places) }
-
-  if shown.ratio().equals(value.ratio()) {
-    scaled = value.numerator.value() * big.power(10, shown.places)
-    exact_division(scaled, value.denominator.value(), shown.units.value())
-  }
 }
 
 // Whether the text has only digits, apart from one point at most and a sign at its start.

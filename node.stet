@@ -183,7 +183,6 @@ internal fn Node.filled_places(self) -> Size {
   given = @given_places else @min_places
   places = if @is_finely_rounded { max(given, @min_places) } else { given }
   proof figure.fits_in_more(@exact, given, places)
-  proof figure.fits_in_more(@exact, places, max(places, cent_places))
   if @measure.unit.has_cents() { max(places, cent_places) } else { places }
 }
 

@@ -103,7 +103,6 @@ internal proof fn rounding_is_exact(working: Working) {
   }
 
   if working.formula is :rounded(places, _) and working.answer_figure.places >= places {
-    figure.exact_if_it_fits(working.answer_figure, working.answer, places)
     figure.exact_if_it_fits(working.answer_figure, working.by_hand, places)
   }
 }
