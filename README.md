@@ -128,7 +128,7 @@ Numbers have no size limit. A hundred thousand steps take a second or two to exp
 - `plus`, `minus`, `sum`, `at_most` and `at_least` fail just when two of their quantities have different units and neither is a plain zero. Otherwise the result has their unit. It also follows the rule for percent signs, though for `sum` that's only tested.
 - `times` and `product` add the powers of each part of a unit, and `divided_by` subtracts them. Naming and rounding keep a unit or a percent sign, and `as_percent` fails just when there's a unit.
 - `to_decimal` gives the exact answer if the type can hold it, and none otherwise.
-- A quantity that's printed by itself is its true value, rounded to the places shown. It has `≈` just when that isn't exact, which an input or a constant always is. So is an amount of money that's one of those, and was only named or chosen by a cap or a minimum. Money that's shown to the cent has two places, and any other number with `$`, `€` or `£` before its digits has at least two. Which numbers count as money is only tested, here and below.
+- A quantity that's printed by itself is its true value, rounded to the places shown. It has `≈` just when that isn't exact. An input or a constant is always exact, and if it's an amount of money, it stays so when it's named, or chosen by a cap or a minimum. Money that's shown to the cent has two places, and any other number with `$`, `€` or `£` before its digits has at least two. Which numbers count as money is only tested, here and below.
 
 **Proved of an explanation's parts.** `explain` collects a quantity's history, divides it into steps, chooses digits and writes the lines. These proofs are about those jobs one at a time. That it collects the whole history and returns what it wrote is only tested, and so is the text of every line but a step's last.
 - A step's formula gives the step's true value from its true operands, and the step's unit from their units. Each operand is a constant, or is explained earlier.

@@ -61,6 +61,7 @@ spec fn Input.states(self, draft: Draft) -> Bool {
 
   @name == draft.name.text()
     and @sign == :equals
+    and is_rounded_text(@number, draft.node.exact)
     and shown_ratio(@number).equals(draft.node.exact.ratio())
     and has_percent_sign(@number) == draft.node.measure.is_percent
 }

@@ -176,7 +176,8 @@ internal fn Node.is_in_cents(self) -> Bool {
 }
 
 // The zeros that money gains aren't in `min_places`, which passes on to other numbers and tells
-// quantities apart.
+// quantities apart. Money that was given drops those it was written with, but not those it was
+// rounded to.
 internal fn Node.filled_places(self) -> Size {
   claim if @is_given() { fits_in(@exact, result) }
 
