@@ -3,6 +3,7 @@ import ./graph { flatten }
 import ./measure { Measure }
 import ./outline { outline }
 import ./showwork { Quantity, constant, from_int, input }
+import ./tests/helpers { over }
 
 fn workings(answers: [Quantity]) -> List<Working> {
   choose_digits(outline(flatten(answers.map(answer => answer.node)))).filter_map(each => each)
@@ -15,8 +16,6 @@ fn numbers(answers: [Quantity]) -> List<Text> {
     "{working.formula.written_with(terms, Measure.plain())}: {working.answer_figure}"
   })
 }
-
-fn over(top: Str, bottom: Str) -> Quantity { constant(top).divided_by(constant(bottom)) }
 
 fn usual(quantity: Quantity) -> Text { "{usual_figure(quantity.node)}" }
 

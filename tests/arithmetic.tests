@@ -1,4 +1,5 @@
 import showwork { Problem, constant, from_decimal, from_int, input, product, sum }
+import ./helpers { over }
 
 type Yen = Decimal(0)
 type Usd = Decimal(2)
@@ -12,15 +13,13 @@ test "nothing is lost along the way" {
   expect "{third.times(from_int(3)).minus(from_int(1)).value()}" == "0"
 }
 
-fn printed(top: Str, bottom: Str) -> Text { "{constant(top).divided_by(constant(bottom))}" }
-
 test "a quantity that's printed by itself is marked, unless it's exact" {
-  expect printed("10", "3") == "≈ 3.333"
-  expect printed("-10", "3") == "≈ -3.333"
-  expect printed("1", "30000") == "≈ 0.00003333"
-  expect printed("2.9999999", "3") == "≈ 1.000"
-  expect printed("-10", "4") == "-2.5"
-  expect printed("1", "128") == "0.0078125"
+  expect "{over("10", "3")}" == "≈ 3.333"
+  expect "{over("-10", "3")}" == "≈ -3.333"
+  expect "{over("1", "30000")}" == "≈ 0.00003333"
+  expect "{over("2.9999999", "3")}" == "≈ 1.000"
+  expect "{over("-10", "4")}" == "-2.5"
+  expect "{over("1", "128")}" == "0.0078125"
 }
 
 test "a sum or a product takes any number of quantities" {

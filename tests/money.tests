@@ -1,10 +1,9 @@
 import showwork { Input, Quantity, constant, explain_all, from_int, from_int_in, input, sum }
+import ./helpers { checked_steps, over }
 import ./measured { combine, places_shown }
 import ./reader { check_explanation }
 
 type Usd = Decimal(2)
-
-fn over(top: Str, bottom: Str) -> Quantity { constant(top).divided_by(constant(bottom)) }
 
 test "a pay slip shows its money to the cent" {
   pay = input("hours", "7.5 h").times(input("wage", "$17/h")).named("pay")
@@ -90,31 +89,23 @@ test "a limit hands on an amount's places, and arithmetic doesn't" {
   expect "{tax.rounded(2, :down)}" == "$6.07"
 }
 
-// Returns each step as "name = numbers = result", once the reader has checked it.
-fn steps(answers: [Quantity]) -> List<Text> {
-  explanation = explain_all(answers)
-  _ = check_explanation("{explanation}")
-  explanation.steps.map(step => {
-    step.name + step.lines.last_items(2).map(line => " {line.sign.symbol} {line.text}").join("")
-  })
-}
-
 fn share() -> Quantity {
   input("bill", "$10").divided_by(constant("3")).named("share")
 }
 
 test "a result is rounded to the cent, and marked if that isn't exact" {
-  expect steps([share()]) == ["share = $10.00 ÷ 3 ≈ $3.33"]
+  expect checked_steps([share()]) == ["share = $10.00 ÷ 3 ≈ $3.33"]
 
   total = input("subtotal", "$73.68").plus(exact_tax().named("tax")).named("total")
-  expect steps([total]) == ["tax = $73.68 × 8.25% ≈ $6.08", "total ≈ $73.68 + $6.08 ≈ $79.76"]
+  expect checked_steps([total])
+    == ["tax = $73.68 × 8.25% ≈ $6.08", "total ≈ $73.68 + $6.08 ≈ $79.76"]
   expect total.value() == constant("79.7586").value()
 }
 
 test "an amount that's about to be rounded keeps its places" {
   (places, words, tax) =
     each((2, "2 places", "$6.08"), (0, "a whole number", "$6.00"), (3, "3 places", "$6.079"))
-  expect steps([exact_tax().rounded(places, :half_up).named("tax")]) == [
+  expect checked_steps([exact_tax().rounded(places, :half_up).named("tax")]) == [
     "tax before rounding = $73.68 × 8.25% = $6.0786",
     "tax = $6.0786, rounded to {words} (halves away from zero) = {tax}",
   ]
@@ -122,50 +113,51 @@ test "an amount that's about to be rounded keeps its places" {
 
 test "an amount that's about to be rounded has at least two places" {
   fee = each(input("fee", "$7.5"), input("fee", "$7.500"), over("$15", "2"))
-  expect steps([fee.rounded(0, :up)]).last()
+  expect checked_steps([fee.rounded(0, :up)]).last()
     == "answer = $7.50, rounded to a whole number (away from zero) = $8.00"
-  expect steps([constant("$7.000").plus(constant("$0.5")).rounded(0, :up)])[1]
+  expect checked_steps([constant("$7.000").plus(constant("$0.5")).rounded(0, :up)])[1]
     == "answer = $7.500, rounded to a whole number (away from zero) = $8.00"
 }
 
 test "an amount keeps the places that it was rounded to where it's used" {
   tax = exact_tax().rounded(3, :half_up).named("tax")
-  expect steps([tax.plus(constant("$1"))])[2] == "answer = $6.079 + $1.00 ≈ $7.08"
+  expect checked_steps([tax.plus(constant("$1"))])[2] == "answer = $6.079 + $1.00 ≈ $7.08"
 }
 
 test "an amount keeps its places even if rounding to them changed nothing" {
   (a, b) = (input("a", "$1.231").rounded(3, :up), input("b", "$2.341").rounded(3, :up))
-  expect steps([each(a.plus(b), sum([a, b]))]) == ["answer = $1.231 + $2.341 ≈ $3.57"]
-  expect steps([exact_tax().rounded(4, :up).named("tax")]) == ["tax = $73.68 × 8.25% = $6.0786"]
+  expect checked_steps([each(a.plus(b), sum([a, b]))]) == ["answer = $1.231 + $2.341 ≈ $3.57"]
+  expect checked_steps([exact_tax().rounded(4, :up).named("tax")])
+    == ["tax = $73.68 × 8.25% = $6.0786"]
 }
 
 test "a step that rounds to three places shows them, though its result is a sum of one" {
-  expect steps([sum([exact_tax().rounded(3, :up)])])[1]
+  expect checked_steps([sum([exact_tax().rounded(3, :up)])])[1]
     == "answer = $6.0786, rounded to 3 places (away from zero) = $6.079"
 }
 
 test "money gets more places where two wouldn't check by hand" {
-  expect steps([share().times(from_int(3))])
+  expect checked_steps([share().times(from_int(3))])
     == ["share = $10.00 ÷ 3 ≈ $3.333", "answer ≈ $3.333 × 3 ≈ $10.00"]
-  expect steps([share().times(from_int(4))])[1] == "answer ≈ $3.333 × 4 ≈ $13.33"
-  expect steps([share().divided_by(from_int(2))])[1] == "answer ≈ $3.33 ÷ 2 ≈ $1.67"
+  expect checked_steps([share().times(from_int(4))])[1] == "answer ≈ $3.333 × 4 ≈ $13.33"
+  expect checked_steps([share().divided_by(from_int(2))])[1] == "answer ≈ $3.33 ÷ 2 ≈ $1.67"
 }
 
 test "less than half a cent isn't divided by as if it were nothing" {
   cost = over("$1", "400").named("cost")
-  expect steps([cost]) == ["cost = $1.00 ÷ 400 ≈ $0.00"]
-  expect steps([constant("$5").divided_by(cost)])[1] == "answer = $5.00 ÷ $0.0025 = 2000"
+  expect checked_steps([cost]) == ["cost = $1.00 ÷ 400 ≈ $0.00"]
+  expect checked_steps([constant("$5").divided_by(cost)])[1] == "answer = $5.00 ÷ $0.0025 = 2000"
 }
 
 test "money gets more places where two wouldn't show that a cap applies" {
-  expect steps([share().at_most(constant("$3.33"))])[1]
+  expect checked_steps([share().at_most(constant("$3.33"))])[1]
     == "answer ≈ $3.333, capped at $3.33 = $3.33"
 }
 
 test "places that one amount needs don't reach an equal one" {
   paid = share().at_most(constant("$5")).named("paid")
   ratio = over("10", "3").named("ratio")
-  expect steps([paid, ratio, share().times(from_int(1000))]) == [
+  expect checked_steps([paid, ratio, share().times(from_int(1000))]) == [
     "share = $10.00 ÷ 3 ≈ $3.33333",
     "paid ≈ $3.33333, capped at $5.00 ≈ $3.33",
     "ratio = 10 ÷ 3 ≈ 3.333",
@@ -174,15 +166,15 @@ test "places that one amount needs don't reach an equal one" {
 }
 
 test "half a cent is rounded away from zero if the step can check that way" {
-  expect steps([over("-$0.25", "2")]) == ["answer = (-$0.25) ÷ 2 ≈ -$0.13"]
-  expect steps([over("1", "14").named("part").times(constant("$1.75"))])[1]
+  expect checked_steps([over("-$0.25", "2")]) == ["answer = (-$0.25) ÷ 2 ≈ -$0.13"]
+  expect checked_steps([over("1", "14").named("part").times(constant("$1.75"))])[1]
     == "answer ≈ 0.07143 × $1.75 ≈ $0.13"
 }
 
 // No number of 3s would bring 0.333… × 0.375 up to 0.125.
 test "half a cent shows its third place if the step can't" {
   fee = over("$1", "3").named("third").times(constant("0.375")).named("fee")
-  expect steps([fee.plus(constant("$1"))])[1..]
+  expect checked_steps([fee.plus(constant("$1"))])[1..]
     == ["fee ≈ $0.333 × 0.375 ≈ $0.125", "answer = $0.125 + $1.00 ≈ $1.13"]
 }
 
@@ -211,34 +203,35 @@ test "an input or a constant shows the places that its value needs" {
            = $0.125 × 1000 - $5.00
            = $120.00
     """
-  expect steps([constant("$0.125").times(from_int(2))]) == ["answer = $0.125 × 2 = $0.25"]
+  expect checked_steps([constant("$0.125").times(from_int(2))]) == ["answer = $0.125 × 2 = $0.25"]
 }
 
 test "a result is never displayed beyond its cap or its minimum" {
   fee = over("$0.63", "5").named("fee")  // This is $0.126.
-  expect steps([fee.at_most(constant("$0.125"))])[1] == "answer ≈ $0.13, capped at $0.125 = $0.125"
-  expect steps([fee.at_least(over("$0.67", "5")), over("$0.67", "5").rounded(2, :up)])[2]
+  expect checked_steps([fee.at_most(constant("$0.125"))])[1]
+    == "answer ≈ $0.13, capped at $0.125 = $0.125"
+  expect checked_steps([fee.at_least(over("$0.67", "5")), over("$0.67", "5").rounded(2, :up)])[2]
     == "answer 1 ≈ $0.13, with a minimum of $0.134 = $0.134"
-  expect steps([fee.at_most(constant("$0.127")), constant("$0.127").times(from_int(10))])[1]
+  expect checked_steps([fee.at_most(constant("$0.127")), constant("$0.127").times(from_int(10))])[1]
     == "answer 1 = $0.126, capped at $0.127 = $0.126"
 }
 
 test "a result that's within its limit is still shown to the cent" {
-  expect steps([over("$0.99", "8").at_most(over("$0.61", "5"))])[2]
+  expect checked_steps([over("$0.99", "8").at_most(over("$0.61", "5"))])[2]
     == "answer ≈ $0.124, capped at $0.12 ≈ $0.12"
 }
 
 // $7.667 × 1.667 would check too.
 test "a step's other numbers get more digits before its money does" {
-  expect steps([over("$23", "3").named("fee").times(over("5", "3").named("factor"))])[2]
+  expect checked_steps([over("$23", "3").named("fee").times(over("5", "3").named("factor"))])[2]
     == "answer ≈ $7.67 × 1.6667 ≈ $12.78"
 }
 
 test "only the amounts that a step can't do without get more places" {
   fee = over("$20", "3").named("fee")
-  expect steps([share().times(from_int(100)).plus(fee)])[2]
+  expect checked_steps([share().times(from_int(100)).plus(fee)])[2]
     == "answer ≈ $3.3333 × 100 + $6.67 = $340.00"
-  expect steps([sum(["a", "b", "c"].map(name => share().named(name)))]).last()
+  expect checked_steps([sum(["a", "b", "c"].map(name => share().named(name)))]).last()
     == "answer ≈ $3.333 + $3.333 + $3.333 ≈ $10.00"
 }
 
@@ -301,17 +294,17 @@ test "a given amount prints by itself with two places, or as many more as it nee
 
 test "a given cap or minimum keeps its places when it's the answer" {
   due = input("fee", "$5").at_most(input("limit", "$0.125")).named("due")
-  expect steps([due]) == ["due = $5.00, capped at $0.125 = $0.125"] and "{due}" == "$0.125"
+  expect checked_steps([due]) == ["due = $5.00, capped at $0.125 = $0.125"] and "{due}" == "$0.125"
 
   least = input("fee", "$0.05").at_least(input("least", "$0.124")).named("due")
-  expect steps([least]) == ["due = $0.05, with a minimum of $0.124 = $0.124"]
+  expect checked_steps([least]) == ["due = $0.05, with a minimum of $0.124 = $0.124"]
   expect "{least}" == "$0.124"
 }
 
 test "a given amount keeps its places under a name, or a limit that leaves it alone" {
   price = input("price", "$1.4590").named("list price").at_most(share()).named("paid")
   expect "{price}" == "$1.459"
-  expect steps([price]) == [
+  expect checked_steps([price]) == [
     "list price = price = $1.459",
     "share = $10.00 ÷ 3 ≈ $3.33",
     "paid ≈ $1.459, capped at $3.33 = $1.459",

@@ -74,20 +74,22 @@ test "an approximate percent has two places as it's shown" {
   expect "{from_int(100).divided_by(from_int(3)).as_percent()}" == "≈ 3333.33%"
 }
 
-fn steps(quantity: Quantity) -> Text { quantity.explain().steps.map(step => "{step}").join("\n") }
+fn printed_steps(quantity: Quantity) -> Text {
+  quantity.explain().steps.map(step => "{step}").join("\n")
+}
 
 test "asking for a percent only changes how a step's result is shown" {
-  expect steps(third().as_percent().as_percent().named("share")) == """
+  expect printed_steps(third().as_percent().as_percent().named("share")) == """
     share = part ÷ whole
           = $1.00 ÷ $3.00
           ≈ 33.33%
     """
-  expect steps(input("half", "0.5").as_percent().named("x")) == "x = half\n  = 0.5\n  = 50%"
+  expect printed_steps(input("half", "0.5").as_percent().named("x")) == "x = half\n  = 0.5\n  = 50%"
   expect "{constant("0.5").as_percent().named("x").explain().inputs[0].number}" == "50%"
 }
 
 test "a percent that has no name is still shown as one where it's used" {
-  expect steps(third().as_percent().times(constant("$600")).named("cut")) == """
+  expect printed_steps(third().as_percent().times(constant("$600")).named("cut")) == """
     step 1 = part ÷ whole
            = $1.00 ÷ $3.00
            ≈ 33.333%
@@ -98,7 +100,7 @@ test "a percent that has no name is still shown as one where it's used" {
 }
 
 test "a number that's rounded before it's a percent shows the places that it was rounded to" {
-  expect steps(input("a", "0.126").rounded(2, :up).as_percent().named("b")) == """
+  expect printed_steps(input("a", "0.126").rounded(2, :up).as_percent().named("b")) == """
     step 1 = a, rounded to 2 places (away from zero)
            = 0.126, rounded to 2 places (away from zero)
            = 0.13

@@ -1,28 +1,22 @@
 // What a program rounded to is on the page, whatever is folded around it.
 
 import showwork { Line, Quantity, constant, from_int, from_int_in, input, product, sum }
+import ./helpers { last_checked_step }
 import ./measured { places_shown, read_measured }
 import ./reader { check_explanation }
-
-// Returns the last step's numbers and its result, once the reader has checked the page.
-fn ending(answer: Quantity) -> List<Text> {
-  explanation = answer.explain()
-  _ = check_explanation("{explanation}")
-  step = explanation.steps.last() else panic("there are no steps")
-  step.lines.last_items(2).map(line => "{line.sign.symbol} {line.text}")
-}
 
 test "an order of one item shows what its price was rounded to" {
   price = input("cost", "$2").divided_by(constant("3")).rounded(8, :down)
   charge = each(price.times(constant("1")), product([price])).named("charge")
-  expect ending(charge) == ["≈ $0.6666666667, rounded to 8 places (toward zero)", "= $0.66666666"]
+  expect last_checked_step(charge)
+    == "charge ≈ $0.6666666667, rounded to 8 places (toward zero) = $0.66666666"
   expect "{charge}" == "≈ $0.67"
 }
 
 test "a number that isn't money shows what it was rounded to" {
   coins = input("paid", "$10000").divided_by(input("price", "$60000/BTC")).rounded(8, :down)
   bought = coins.times(constant("1")).named("bought")
-  expect ending(bought)[1] == "= 0.16666666 BTC"
+  expect last_checked_step(bought).ends_with(") = 0.16666666 BTC")
   expect "{bought}" == "≈ 0.1667 BTC"
 }
 
@@ -30,7 +24,8 @@ test "a step that rounds shows the zeros that it rounded to" {
   (number, result) =
     each(("$0.5000001", "= $0.5000"), ("0.5000001 h", "= 0.5000 h"), ("0.5000001%", "= 0.5000%"))
 
-  expect ending(input("x", number).rounded(4, :down).rounded(1, :up))[1] == result
+  expect last_checked_step(input("x", number).rounded(4, :down).rounded(1, :up))
+    == "answer = {number}, rounded to 4 places (toward zero) {result}"
 }
 
 const units_and_percent: List<Text> = ["$", "£", "$/h", "¥", "BTC", "%", ""]
@@ -79,24 +74,24 @@ fn tax_to_six_places(subtotal: Str) -> Quantity {
 
 test "an amount keeps the places that it was rounded to, whichever side a limit chooses" {
   tax = tax_to_six_places("$1,234.57")
-  (limited, last_lines) = each(
-    (tax.at_most(constant("$100")), ["= $101.852025, capped at $100.00", "= $100.00"]),
-    (tax.at_most(constant("$200")), ["= $101.852025, capped at $200.00", "= $101.852025"]),
-    (tax.at_least(constant("$150")), ["= $101.852025, with a minimum of $150.00", "= $150.00"]),
+  (limited, last_step) = each(
+    (tax.at_most(constant("$100")), "tax = $101.852025, capped at $100.00 = $100.00"),
+    (tax.at_most(constant("$200")), "tax = $101.852025, capped at $200.00 = $101.852025"),
+    (tax.at_least(constant("$150")), "tax = $101.852025, with a minimum of $150.00 = $150.00"),
   )
 
-  expect ending(limited.named("tax")) == last_lines.map(line => Text(line))
+  expect last_checked_step(limited.named("tax")) == last_step
   expect limited.explain().steps[0].lines.last() == Line { sign: :equals, text: "$101.852025" }
 }
 
 test "so does a number that isn't money" {
-  expect ending(tax_to_six_places("1234.57 kg").at_most(constant("100 kg")))
-    == ["= 101.852025 kg, capped at 100 kg", "= 100 kg"]
+  expect last_checked_step(tax_to_six_places("1234.57 kg").at_most(constant("100 kg")))
+    == "answer = 101.852025 kg, capped at 100 kg = 100 kg"
 }
 
 test "an order of one item shows a price that its rounding didn't change" {
-  expect ending(tax_to_six_places("$1,234.57").times(from_int(1)))
-    == ["= $1,234.57 × 8.25%", "= $101.852025"]
+  expect last_checked_step(tax_to_six_places("$1,234.57").times(from_int(1)))
+    == "answer = $1,234.57 × 8.25% = $101.852025"
 }
 
 type Use = amount_of_cap | amount_of_minimum | cap | minimum | term | name | rounding
