@@ -42,7 +42,7 @@ test "a money sign has one place" {
   expect read_number(text) is none
 }
 
-test "other malformed numbers are refused" {
+test "a number with no digits, a malformed unit or a stray space is refused" {
   expect read_number(each("$5%", "5kg", "5 m^0", "5 m/", "$", "1e5", "", "%", "kg", " kg")) is none
   expect read_number(each("5 ", " 5", "5  m", "5 /day", "5 %", "5%%", "5%/h", "1/3", "$.")) is none
 }

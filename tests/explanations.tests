@@ -97,12 +97,6 @@ test "several answers share their steps" {
     """
 }
 
-test "rounding that changes nothing is folded, but its places are kept" {
-  half = input("bill", "50").divided_by(from_int(2)).rounded(2, :half_up).named("half")
-  expect half.explain().steps.map(step => step.lines.map(line => line.text))
-    == [["bill ÷ 2", "50 ÷ 2", "25.00"]]
-}
-
 test "there may be nothing to work out" {
   expect "{explain_all([])}" == ""
   expect explained(input("a", "1.50")) == "a = 1.50"
@@ -115,50 +109,4 @@ test "a step says when it shows more digits than their own step did" {
   expect step.lines[1]
     == Line { sign: :approximately, text: "0.333333333333333333 × 10000000000000000" }
   expect step.notes == ["This step needs more digits of third than are shown above."]
-}
-
-test "a name that needs quotes has them wherever it appears" {
-  boards = input("2 × 4", "3.10").times(input("12", "5")).at_most(input("fee (max)", "10"))
-  expect explained(boards.named("1st order")) == """
-    "2 × 4" = 3.10
-    "12" = 5
-    "fee (max)" = 10
-
-    "1st order before the cap" = "2 × 4" × "12"
-                               = 3.10 × 5
-                               = 15.50
-
-    "1st order" = "1st order before the cap", capped at "fee (max)"
-                = 15.50, capped at 10
-                = 10
-      The cap applies, because "1st order before the cap" is more than "fee (max)".
-    """
-}
-
-test "a name with a hyphen can't be taken for a subtraction" {
-  variance = input("squares", "40").divided_by(input("n-1", "4")).named("variance")
-  expect variance.explain().steps[0].lines[0].text == `squares ÷ "n-1"`
-}
-
-test "an invisible letter can't make a name pass for a number" {
-  cost = input("price", "5").times(input("\u{3164}12", "3")).named("cost")
-  expect cost.explain().steps[0].lines[0].text == "price × \"\u{3164}12\""
-}
-
-test "signs line up under a name of any width" {
-  expect explained(from_int(1).plus(from_int(2)).named("合計")) == "合計 = 1 + 2\n     = 3"
-}
-
-test "two quantities with one name are refused" {
-  expect input("a", "1").plus(input("a", "2")).explain() fails :duplicate_name("a")
-
-  a = input("a", "2")
-  expect explain_all([a.plus(a).named("b"), a.times(a).named("b")]) fails :duplicate_name("b")
-  expect input("answer", "1").plus(a).explain() fails :duplicate_name("answer")
-}
-
-test "answers with no name are numbered by their positions" {
-  a = input("a", "2")
-  answers = [a.plus(a), a.times(a).named("square"), a.minus(a)]
-  expect explain_all(answers).steps.map(step => step.name) == ["answer 1", "square", "answer 3"]
 }

@@ -50,6 +50,24 @@ test "a malformed unit is refused" {
   expect from_decimal_in(Usd.units(1), unit) fails :not_a_unit(_)
 }
 
+test "a malformed number is refused" {
+  text = each(
+    "$1,25.00",
+    "$0,125",
+    "1,250",
+    "1,250 kg",
+    "$-5",
+    "$5%",
+    "5kg",
+    "5 m^0",
+    "5 m/",
+    "$",
+    "1e5",
+  )
+  expect constant(text) fails :not_a_number(_)
+  expect input("x", text) fails :not_a_number(_)
+}
+
 type Meeting = plus | minus | cap | minimum | sum
 
 fn Meeting.of(self, a: Quantity, b: Quantity) -> Quantity {
@@ -99,24 +117,6 @@ test "money can have a minimum of 0, or be added to an empty sum" {
   expect "{balance}" == "-$15.00"
   expect "{balance.at_least(constant("0"))}" == "$0.00"
   expect "{sum([]).named("parts").plus(constant("$60.00"))}" == "$60.00"
-}
-
-test "a malformed number is refused" {
-  text = each(
-    "$1,25.00",
-    "$0,125",
-    "1,250",
-    "1,250 kg",
-    "$-5",
-    "$5%",
-    "5kg",
-    "5 m^0",
-    "5 m/",
-    "$",
-    "1e5",
-  )
-  expect constant(text) fails :not_a_number(_)
-  expect input("x", text) fails :not_a_number(_)
 }
 
 test "every number in an explanation shows its unit" {
