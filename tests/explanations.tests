@@ -1,4 +1,5 @@
 import showwork { Line, Quantity, constant, explain_all, from_int, input }
+import ./helpers { last_checked_step }
 
 fn explained(quantity: Quantity) -> Text { "{quantity.explain()}" }
 
@@ -45,6 +46,12 @@ test "a line that isn't exactly true is marked, and a line that repeats is left 
            ≈ 0.3333 × 3
            ≈ 1
     """
+}
+
+test "a result that's exactly whole checks by hand only to the nearest whole" {
+  third = constant("1").divided_by(constant("3")).named("third")
+  rest = third.times(constant("3000")).minus(constant("1000")).named("rest")
+  expect last_checked_step(rest) == "rest ≈ 0.3333 × 3000 - 1000 ≈ 0"
 }
 
 test "a cap or a minimum says which side applied" {

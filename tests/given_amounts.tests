@@ -1,6 +1,6 @@
 // An amount of money that the program gave is shown exactly.
 
-import showwork { Input, constant, from_int, input }
+import showwork { Input, constant, from_int, input, sum }
 import ./helpers { checked_steps, over, share }
 
 test "a given amount prints by itself with two places, or as many more as it needs" {
@@ -94,4 +94,17 @@ test "an amount that just reaches a given limit has that limit's places" {
   (eighth, limit) = (over("$1", "8"), constant("$0.125"))
   expect "{eighth.at_most(limit)} {limit.at_most(eighth)}" == "$0.125 $0.125"
   expect "{eighth.rounded(5, :up).at_most(limit)}" == "$0.12500"
+}
+
+test "a given amount times 1, or as the one term of a sum, counts as worked out" {
+  price = input("price", "$1.459")
+  charge = each(price.times(constant("1")), sum([price])).named("charge")
+  expect "{charge}" == "≈ $1.46"
+  expect "{charge.explain()}" == """
+    price = $1.459
+
+    charge = price
+           = $1.459
+           ≈ $1.46
+    """
 }

@@ -1,6 +1,6 @@
 // How names appear in an explanation, and when two of them clash.
 
-import showwork { explain_all, from_int, input }
+import showwork { explain_all, from_int, input, sum }
 
 test "a name that needs quotes has them wherever it appears" {
   boards = input("2 × 4", "3.10").times(input("12", "5")).at_most(input("fee (max)", "10"))
@@ -46,4 +46,16 @@ test "two quantities with one name are refused" {
   a = input("a", "2")
   expect explain_all([a.plus(a).named("b"), a.times(a).named("b")]) fails :duplicate_name("b")
   expect input("answer", "1").plus(a).explain() fails :duplicate_name("answer")
+}
+
+test "a sum of one term can't take that term's name" {
+  rent = sum([input("rent", "$900")]).named("rent")
+  expect "{rent}" == "$900.00"
+  expect rent.explain() fails problem
+    and "{problem}" == "two different quantities are both named rent"
+}
+
+test "a Cyrillic letter that looks like a Latin one makes a different name" {
+  explanation = input("fee", "$1").plus(input("f\u{435}e", "$2")).explain()
+  expect explanation.inputs.size == 2 and "{explanation}".ends_with("= $3.00")
 }

@@ -39,6 +39,12 @@ test "a limit hands on a rounded amount's places, and arithmetic doesn't" {
   expect "{tax.rounded(2, :down)}" == "$6.07"
 }
 
+test "an amount that ties with its limit keeps its own rounding's places, and not the limit's" {
+  eighth = over("$1", "8")
+  expect "{eighth.rounded(5, :up).at_most(eighth)}" == "$0.12500"
+  expect "{eighth.at_most(eighth.rounded(5, :up))}" == "≈ $0.13"
+}
+
 test "an amount keeps the places that it was rounded to where it's used" {
   tax = exact_tax().rounded(3, :half_up).named("tax")
   expect checked_steps([tax.plus(constant("$1"))])[2] == "answer = $6.079 + $1.00 ≈ $7.08"
@@ -105,6 +111,24 @@ test "a number that isn't money keeps the places that it was rounded to when a c
 test "an order of one item shows a price that its rounding didn't change" {
   expect last_checked_step(tax_to_six_places("$1,234.57").times(from_int(1)))
     == "answer = $1,234.57 × 8.25% = $101.852025"
+}
+
+test "a rounding that changed nothing is still seen through a percent and a name" {
+  part = input("part", "123456789").divided_by(input("whole", "1000000000"))
+  (number, result) = each((part.rounded(9, :half_up), "= 12.3456789%"), (part, "≈ 12.35%"))
+  share = number.times(constant("1")).as_percent().named("share")
+  expect checked_steps([share]) == ["share = 123456789 ÷ 1000000000 {result}"]
+  expect share.explain().steps[0].lines[0].text == "part ÷ whole"
+}
+
+test "a rounding that changed nothing adds its zeros only once a limit chooses the amount" {
+  exact = input("subtotal", "$1,234.57").times(input("rate", "8.25%"))
+  tax = exact.rounded(8, :half_up).at_most(constant("$200")).named("tax")
+  expect "{tax}" == "$101.85202500"
+  expect checked_steps([tax]) == [
+    "tax before the cap = $1,234.57 × 8.25% = $101.852025",
+    "tax = $101.852025, capped at $200.00 = $101.85202500",
+  ]
 }
 
 const units_and_percent: List<Text> = ["$", "£", "$/h", "¥", "BTC", "%", ""]

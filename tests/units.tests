@@ -50,6 +50,11 @@ test "a malformed unit is refused" {
   expect from_decimal_in(Usd.units(1), unit) fails :not_a_unit(_)
 }
 
+test "the problem with a malformed unit shows how to write one" {
+  expect from_int_in(1, "m/") fails problem
+    and "{problem}" == `"m/" isn't a unit such as $/h, h·kW, m^2 or /day`
+}
+
 test "a malformed number is refused" {
   text = each(
     "$1,25.00",
@@ -66,6 +71,13 @@ test "a malformed number is refused" {
   )
   expect constant(text) fails :not_a_number(_)
   expect input("x", text) fails :not_a_number(_)
+}
+
+test "a point is always a decimal point, and a comma is only for thousands" {
+  price = input("price", "€12.500")
+  expect "{price.value()}" == "25/2" and "{price}" == "€12.50"
+  expect "{input("price", "€12,500")}" == "€12,500.00"
+  expect input("price", each("€12,50", "€12.500,00")) fails :not_a_number(_)
 }
 
 type Meeting = plus | minus | cap | minimum | sum
@@ -98,6 +110,10 @@ test "unlike things are never added, subtracted or compared" {
 
   expect meeting.of(constant(a), constant(b)) fails :unlike_units(x, y) and x == left and y == right
   expect meeting.of(constant(b), constant(a)) fails :unlike_units(_, _)
+}
+
+test "a Cyrillic letter that looks like a Latin one makes a different unit" {
+  expect constant("1 day").plus(constant("1 d\u{430}y")) fails :unlike_units("day", "d\u{430}y")
 }
 
 test "a list with unlike terms has no sum, even if some of them cancel" {
