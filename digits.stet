@@ -3,9 +3,9 @@
 import ./figure { Figure, fits_in }
 import ./formula { Formula }
 import ./fraction { Fraction }
-import ./measure { cent_places }
 import ./node { Digest, Node }
 import ./outline { Draft }
+import ./places { cent_places }
 import ./working { Working }
 
 // An approximate number has at least this many significant digits, and this many places.
@@ -92,7 +92,7 @@ internal spec fn is_working_of(working: Working, draft: Draft) -> Bool {
 
 spec fn shows_result(draft: Draft, places: Size) -> Bool {
   places >= (draft.formula?.rounded_places() else 0)
-    and (not draft.node.is_given() or places >= draft.node.filled_places())
+    and (not draft.node.is_given() or places >= draft.node.places.least(draft.node.measure))
 }
 
 spec fn shows_given(draft: Draft, places: [Size]) -> Bool {
@@ -104,11 +104,16 @@ spec fn shows_given(draft: Draft, places: [Size]) -> Bool {
 // Returns the figure for a number that no later step depends on.
 internal fn usual_figure(node: Node) -> Figure {
   claim result.is_rounding_of(node.exact, :half_up)
-  claim if node.is_in_cents() { result.places == 2 }
+  claim if node.places.are_cents(node.measure) { result.places == 2 }
   claim if node.measure.unit.has_cents() { result.places >= 2 }
   claim if node.is_given() { result.ratio().equals(node.exact.ratio()) }
 
-  places = if node.is_in_cents() { cent_places } else { fitted(node, first_places(node)) }
+  places = if node.places.are_cents(node.measure) {
+    cent_places
+  } else {
+    fitted(node, first_places(node))
+  }
+
   Figure.of(node.exact, places)
 }
 
@@ -160,7 +165,7 @@ fn Wanted.keep(edit self, node: Node, places: Size) {
 }
 
 fn Wanted.is_in_cents(self, node: Node) -> Bool {
-  node.is_in_cents() and not @in_full.has(node.digest)
+  node.places.are_cents(node.measure) and not @in_full.has(node.digest)
 }
 
 fn Wanted.key_of(self, node: Node) -> Key {
@@ -209,7 +214,7 @@ fn Wanted.operand_places(self, draft: Draft) -> List<Size> {
 fn Wanted.fitted(self, node: Node, places: Size) -> Size {
   claim result >= @rounded_places(node)
   claim if node.is_given() {
-    result >= node.filled_places() and fits_in(node.exact, result)
+    result >= node.places.least(node.measure) and fits_in(node.exact, result)
   }
 
   fewest = if @is_in_cents(node) { fitted_to_cents(node, places) } else { fitted(node, places) }
@@ -225,11 +230,11 @@ fn fitted_to_cents(node: Node, places: Size) -> Size {
 
 fn first_places(node: Node) -> Size {
   value = node.exact
-  if value.numerator.is_zero() { return node.min_places }
+  if value.numerator.is_zero() { return node.places.written }
 
   // Ten bits are more than three digits, so this skips only places that are leading zeros.
   leading_bits = value.denominator.magnitude.bit_length() - value.numerator.magnitude.bit_length()
-  fewest = max(usual_places + node.measure.hidden_places(), node.min_places)
+  fewest = max(usual_places + node.measure.hidden_places(), node.places.written)
   var places = max(fewest, leading_bits * 3 / 10)
   while Figure.of(value, places).digit_count() < usual_digits { places += 1 }
   places
@@ -238,12 +243,17 @@ fn first_places(node: Node) -> Size {
 // Returns the places that show a number exactly, if that takes few more than `wanted`, or fewer.
 // Otherwise it returns `wanted`.
 fn fitted(node: Node, wanted: Size) -> Size {
-  claim result >= node.filled_places() and if node.is_given() { fits_in(node.exact, result) }
+  claim result >= node.places.least(node.measure)
+    and if node.is_given() { fits_in(node.exact, result) }
 
   longer = Figure.of(node.exact, wanted + spare_places)
   places = if longer.is_exactly(node.exact) { longer.needed_places() } else { wanted }
-  proof figure.fits_in_more(node.exact, node.filled_places(), max(node.filled_places(), places))
-  max(node.filled_places(), places)
+  proof figure.fits_in_more(
+    node.exact,
+    node.places.least(node.measure),
+    max(node.places.least(node.measure), places),
+  )
+  max(node.places.least(node.measure), places)
 }
 
 // Returns numbers for a step that check by hand. Money's result may need more places than its cents

@@ -108,7 +108,9 @@ fn write_input(draft: Draft) -> Input {
   Input { name: "{draft.name}", number: draft.node.measure.write(given_figure(draft)) }
 }
 
-fn given_figure(draft: Draft) -> Figure { Figure.of(draft.node.exact, draft.node.filled_places()) }
+fn given_figure(draft: Draft) -> Figure {
+  Figure.of(draft.node.exact, draft.node.places.least(draft.node.measure))
+}
 
 fn write_step(draft: Draft, working: Working, drafts: [Draft], results: [Figure]) -> Step {
   proved require is_working_of(working, draft)
@@ -138,7 +140,11 @@ fn write_step(draft: Draft, working: Working, drafts: [Draft], results: [Figure]
   proof {
     rounding_is_exact(working)
     if draft.node.is_given() {
-      figure.exact_if_it_fits(working.answer_figure, working.answer, draft.node.filled_places())
+      figure.exact_if_it_fits(
+        working.answer_figure,
+        working.answer,
+        draft.node.places.least(draft.node.measure),
+      )
     }
   }
 

@@ -7,8 +7,6 @@ import ./figure { Figure, is_plain_decimal, written_places, written_ratio }
 import ./fraction { Fraction, Ratio }
 import ./unit { Unit, is_money_sign, money_signs }
 
-internal const cent_places = 2
-
 internal data Measure { unit: Unit, is_percent: Bool } where unit.is_empty() or not is_percent
 
 internal fn Measure.of(take unit: Unit) -> Measure { Measure { unit, is_percent: false } }

@@ -1,11 +1,12 @@
 // The record of a calculation: each operation, with its exact result and the operations it used.
 
 import sha256 { Sha256 }
-import ./figure { Figure, fits_in, rounds_to }
+import ./figure { fits_in, rounds_to }
 import ./fraction { Fraction, Operator }
 import ./limit { Limit }
-import ./measure { Measure, cent_places }
+import ./measure { Measure }
 import ./name { Name }
+import ./places { Places }
 
 internal type Kind =
   | constant
@@ -25,21 +26,17 @@ internal type Node {
   pub readonly operands: List<Frozen<Node>>,
   pub readonly exact: Fraction,
   pub readonly measure: Measure,
-  pub readonly min_places: Size,  // Zeros are added up to here, so that a total shows as 25.00.
-  is_finely_rounded: Bool,  // It's money that the program rounded to over two places.
-  given_places: Size?,  // For money that the program gave, it's those that its value needs.
+  pub readonly places: Places,
   pub readonly digest: Digest,
 }
   // The history is true: each value is what its operation gives.
-  claim @kind.gives(@operands, @exact, @min_places)
+  claim @kind.gives(@operands, @exact, @places.written)
 
   // So is each unit and percent sign, and unlike things were never added, subtracted or compared.
   claim @kind.gives_measure(@operands, @measure)
 
   // Money that the program gave has places that show it exactly.
-  claim (@given_places is not none)
-    == (@measure.unit.is_money() and @kind.gives_given_amount(@operands, @exact))
-  claim if @given_places is some(places) { fits_in(@exact, places) }
+  claim @kind.gives_places(@operands, @exact, @measure, @places)
 
 spec fn Kind.gives(self, operands: [Frozen<Node>], value: Fraction, places: Size) -> Bool {
   match (self, operands) {
@@ -68,19 +65,30 @@ internal spec fn Kind.gives_measure(self, operands: [Frozen<Node>], measure: Mea
   }
 }
 
+spec fn Kind.gives_places(
+  self,
+  operands: [Frozen<Node>],
+  value: Fraction,
+  measure: Measure,
+  places: Places,
+) -> Bool {
+  (places.given is not none) == (measure.unit.is_money() and @gives_given_amount(operands, value))
+    and if places.given is some(given) { fits_in(value, given) }
+}
+
 // An amount that the program gave is still that amount after a name or a limit hands it on.
 spec fn Kind.gives_given_amount(self, operands: [Frozen<Node>], value: Fraction) -> Bool {
   match self {
     :constant | :input(_) => true
     :named(_) | :limited(_) =>
-      operands.any(operand => operand.exact == value and operand.given_places is not none)
+      operands.any(operand => operand.exact == value and operand.places.given is not none)
     :as_percent | :arithmetic(_) | :rounded(_, _) => false
   }
 }
 
 // Whether the program gave this number, and so has to see it exactly.
 internal spec fn Node.is_given(self) -> Bool {
-  @kind is :constant | :input(_) or @given_places is not none
+  @kind is :constant | :input(_) or @places.given is not none
 }
 
 internal spec fn Node.fits_anything(self) -> Bool {
@@ -105,62 +113,22 @@ internal fn record(
   take operands: List<Frozen<Node>>,
   take exact: Fraction,
   take measure: Measure,
-  min_places: Size,
+  places: Places,
 ) -> Frozen<Node> {
-  proved require kind.gives(operands, exact, min_places), kind.gives_measure(operands, measure)
+  proved require kind.gives(operands, exact, places.written), kind.gives_measure(operands, measure)
+  proved require kind.gives_places(operands, exact, measure, places)
 
   var hash = Sha256.new()
   if kind is :arithmetic(operator) { hash.add(operator.symbol) } else { hash.add("{kind}\n") }
 
   // For any other node, these follow from its kind and its operands.
   if operands.is_empty() {
-    hash.add("{exact} {min_places}")
+    hash.add("{exact} {places.written}")
     if not measure.is_plain() { hash.add(" {measure.unit} {measure.is_percent}") }
   }
 
   for operand in operands { hash.add(operand.digest) }
-  is_finely_rounded = measure.unit.is_money() and kind.gives_finely_rounded(operands, exact)
-  given_places = if measure.unit.is_money() {
-    kind.given_places(operands, exact, min_places)
-  } else {
-    none
-  }
-
-  digest = hash.digest()
-  Frozen.of(Node {
-    kind,
-    operands,
-    exact,
-    measure,
-    min_places,
-    is_finely_rounded,
-    given_places,
-    digest,
-  })
-}
-
-// If an amount ties with its limit, either of them will do, so that it can't seem to be beyond it.
-fn Kind.given_places(self, operands: [Frozen<Node>], value: Fraction, written: Size) -> Size? {
-  match self {
-    :constant | :input(_) => Figure.of(value, written).needed_places()
-    :named(_) | :limited(_) =>
-      (try operands.first_where(operand => operand.is_given_amount(value))).given_places
-    :as_percent | :arithmetic(_) | :rounded(_, _) => none
-  }
-}
-
-fn Node.is_given_amount(self, value: Fraction) -> Bool {
-  @given_places is not none and @exact == value
-}
-
-// A name or a limit hands on an amount that it was given, but arithmetic makes a new one.
-fn Kind.gives_finely_rounded(self, operands: [Frozen<Node>], value: Fraction) -> Bool {
-  match self {
-    :rounded(places, _) => places > cent_places
-    :named(_) | :limited(_) =>
-      operands.first_where(operand => operand.exact == value)?.is_finely_rounded else false
-    :constant | :input(_) | :as_percent | :arithmetic(_) => false
-  }
+  Frozen.of(Node { kind, operands, exact, measure, places, digest: hash.digest() })
 }
 
 internal fn Node.name(self) -> Name? {
@@ -168,23 +136,6 @@ internal fn Node.name(self) -> Name? {
     :input(label) | :named(label) => label
     :constant | :as_percent | :arithmetic(_) | :limited(_) | :rounded(_, _) => none
   }
-}
-
-// Whether it's shown to the cent, unless a step needs more of it.
-internal fn Node.is_in_cents(self) -> Bool {
-  @measure.unit.is_money() and not @is_finely_rounded and @given_places is none
-}
-
-// The zeros that money gains aren't in `min_places`, which passes on to other numbers and tells
-// quantities apart. Money that was given drops those it was written with, but not those it was
-// rounded to.
-internal fn Node.filled_places(self) -> Size {
-  claim if @is_given() { fits_in(@exact, result) }
-
-  given = @given_places else @min_places
-  places = if @is_finely_rounded { max(given, @min_places) } else { given }
-  proof figure.fits_in_more(@exact, given, places)
-  if @measure.unit.has_cents() { max(places, cent_places) } else { places }
 }
 
 internal fn Node.is_plain_zero(self) -> Bool { @measure.is_plain() and @exact.numerator.is_zero() }

@@ -16,6 +16,7 @@ import ./measure { Measure, is_rounded_text, read_number, shown_ratio }
 import ./name { Name }
 import ./node { Kind, Node, is_common, record }
 import ./outline { outline }
+import ./places { Places }
 
 pub type Fraction = fraction.Fraction
 pub type Explanation = explanation.Explanation
@@ -74,7 +75,7 @@ spec fn Quantity.is_printed_as(self, text: [u8]) -> Bool {
   places = measure.bare_places(number)
   is_rounded_text(number, @node.exact)
     and is_marked != shown_ratio(number).equals(@ratio())
-    and (places == 2 or not @node.is_in_cents())
+    and (places == 2 or not @node.places.are_cents(@node.measure))
     and (places >= 2 or not @node.measure.unit.has_cents())
 }
 
@@ -149,7 +150,8 @@ fn from_figure_in(shown: Figure, unit: Str) -> Quantity fails Problem {
 }
 
 fn from_figure(number: Figure, take measure: Measure) -> Quantity {
-  Quantity { node: record(:constant, [], number.value(), measure, number.places) }
+  places = Places.of_constant(number, measure)
+  Quantity { node: record(:constant, [], number.value(), measure, places) }
 }
 
 // Returns the same number with a name.
@@ -163,9 +165,9 @@ pub fn Quantity.named(self, text: Str) -> Quantity fails Problem {
 
   label = Name.read(text) else fail Problem.bad_name(text)
   if @node.kind is :constant {
-    Quantity { node: record(:input(label), [], @value(), @node.measure, @node.min_places) }
+    Quantity { node: record(:input(label), [], @value(), @node.measure, @node.places) }
   } else {
-    Quantity { node: record(:named(label), [@node], @value(), @node.measure, @node.min_places) }
+    Quantity { node: record(:named(label), [@node], @value(), @node.measure, @node.places) }
   }
 }
 
@@ -177,7 +179,7 @@ pub fn Quantity.as_percent(self) -> Quantity fails Problem {
   if not @node.measure.unit.is_empty() { fail Problem.percent_of_unit(@unit()) }
   if @is_percent() { return self }
   percent = Measure.percent()
-  places = max(@node.min_places, percent.hidden_places())
+  places = Places.of_percent(@node.places)
   if @node.kind is :constant {
     Quantity { node: record(:constant, [], @value(), percent, places) }
   } else {
@@ -230,10 +232,7 @@ fn Quantity.apply(self, operator: Operator, other: Quantity, take measure: Measu
   proved require Kind.arithmetic(operator).gives_measure([@node, other.node], measure)
 
   value = try @node.exact.apply(operator, other.node.exact)
-
-  // A product keeps the two places of money, but doesn't take on all of a rate's.
-  most = max(@node.min_places, other.node.min_places)
-  places = if operator is :plus | :minus { most } else { min(most, 2) }
+  places = Places.of_arithmetic(@node.places, operator, other.node.places)
   Quantity { node: record(:arithmetic(operator), [@node, other.node], value, measure, places) }
 }
 
@@ -341,8 +340,10 @@ pub fn Quantity.at_least(self, minimum: Quantity) -> Quantity fails Problem {
 
 fn Quantity.limited(self, rule: Limit, bound: Quantity) -> Quantity fails Problem {
   measure = @common_measure(bound)
-  chosen = if rule.applies(@node.exact, bound.node.exact) { bound.node } else { @node }
-  places = max(chosen.min_places, measure.hidden_places())  // A plain 0 may become 0%.
+  applies = rule.applies(@node.exact, bound.node.exact)
+  chosen = if applies { bound.node } else { @node }
+  other = if applies { @node } else { bound.node }
+  places = Places.of_limit(chosen, other, measure)
   Quantity { node: record(:limited(rule), [@node, bound.node], copy chosen.exact, measure, places) }
 }
 
@@ -355,9 +356,8 @@ pub fn Quantity.rounded(self, places: Size, rounding: Round) -> Quantity {
 
   bare_places = places + @node.measure.hidden_places()
   value = figure.round(@node.exact, bare_places, rounding)
-  Quantity {
-    node: record(:rounded(bare_places, rounding), [@node], value, @node.measure, bare_places),
-  }
+  kept = Places.of_rounding(bare_places, @node.measure)
+  Quantity { node: record(:rounded(bare_places, rounding), [@node], value, @node.measure, kept) }
 }
 
 // Returns the unit, such as "$/h", "h·kW" or "/day". It's "" if there's none, as for a percent.
