@@ -4,7 +4,7 @@ import ./figure { Figure, fits_in }
 import ./formula { Formula }
 import ./fraction { Fraction }
 import ./node { Digest, Node }
-import ./outline { Draft }
+import ./outline { Draft, InputDraft, Outline }
 import ./places { cent_places }
 import ./working { Working }
 
@@ -27,34 +27,49 @@ const max_carried_digits = 15
 // To keep money to the cent, a step tries this many more digits of its operands.
 const max_tried_digits = 15
 
-// Returns the numbers for each step, and none for an input.
-internal fn choose_digits(drafts: [Draft]) -> List<Working?> {
-  claim result.size == drafts.size and every at, draft in drafts {
-    match result[at] {
-      some(working) => is_working_of(working, draft)
-      none => draft.formula is none
-    }
-  }
+// The numbers for each of an outline's inputs and steps.
+internal data Digits { inputs: List<Figure>, steps: List<Working> }
 
-  wanted = settle(drafts)
-  drafts.map(draft => draft.formula.map(formula => search(draft, formula, wanted)))
+internal fn choose_digits(outline: Outline) -> Digits {
+  claim result.inputs.size == outline.inputs.size
+    and every at, input in outline.inputs { is_figure_of(result.inputs[at], input) }
+  claim result.steps.size == outline.steps.size
+    and every at, draft in outline.steps { is_working_of(result.steps[at], draft) }
+
+  wanted = settle(outline)
+  Digits {
+    inputs: outline.inputs.map(input_figure),
+    steps: outline.steps.map(draft => search(draft, wanted)),
+  }
+}
+
+// An input is exact, so no step can need more of it.
+fn input_figure(input: InputDraft) -> Figure {
+  claim is_figure_of(result, input)
+
+  Figure.of(input.node.exact, input.node.places.least(input.node.measure))
+}
+
+internal spec fn is_figure_of(shown: Figure, input: InputDraft) -> Bool {
+  shown.is_rounding_of(input.node.exact, :half_up)
+    and shown.ratio().equals(input.node.exact.ratio())
 }
 
 // More digits for one step can upset another that shows the same number, so that one is searched
 // again. This ends, since digits are only added: to an operand up to `max_carried_digits`, and to a
 // result until it's past a tie, or has as many places as its limit.
-fn settle(drafts: [Draft]) -> Wanted {
-  claim every draft in drafts { result.covers_rounding(draft) }
+fn settle(outline: Outline) -> Wanted {
+  claim every draft in outline.steps { result.covers_rounding(draft) }
 
-  var wanted = Wanted.at_first(drafts), is_waiting = List.filled(drafts.size, true)
+  drafts = outline.steps
+  var wanted = Wanted.at_first(outline), is_waiting = List.filled(drafts.size, true)
   showing = steps_by_key(drafts, wanted)
 
   // Needs mostly pass from a result back to its operands, so the last step goes first.
   var waiting = Deque.of(List.filled_by(drafts.size, at => drafts.size - 1 - at))
   while waiting.pop_front() is some(at) {
     is_waiting[at] = false
-    formula = drafts[at].formula else continue
-    for key in wanted.carry_back(drafts[at], search(drafts[at], formula, wanted)) {
+    for key in wanted.carry_back(drafts[at], search(drafts[at], wanted)) {
       for upset in showing[key] {
         if not is_waiting[upset] { waiting.push_back(upset) }
         is_waiting[upset] = true
@@ -91,7 +106,7 @@ internal spec fn is_working_of(working: Working, draft: Draft) -> Bool {
 }
 
 spec fn shows_result(draft: Draft, places: Size) -> Bool {
-  places >= (draft.formula?.rounded_places() else 0)
+  places >= draft.formula.rounded_places()
     and (not draft.node.is_given() or places >= draft.node.places.least(draft.node.measure))
 }
 
@@ -131,18 +146,23 @@ type Wanted {
 }
 
 spec fn Wanted.covers_rounding(self, draft: Draft) -> Bool {
-  @rounded_places(draft.node) >= (draft.formula?.rounded_places() else 0)
+  @rounded_places(draft.node) >= draft.formula.rounded_places()
 }
 
 fn Wanted.rounded_places(self, node: Node) -> Size { @rounded_to.get(node.digest) else 0 }
 
-fn Wanted.at_first(drafts: [Draft]) -> Wanted {
-  claim every draft in drafts { result.covers_rounding(draft) }
+fn Wanted.at_first(outline: Outline) -> Wanted {
+  claim every draft in outline.steps { result.covers_rounding(draft) }
 
   var wanted = Wanted {}
-  for draft in drafts {
+  for input in outline.inputs {
+    _ = wanted.raise(:value(input.node.exact), first_places(input.node))
+    wanted.keep(input.node, input.kept_places)
+  }
+
+  for draft in outline.steps {
     _ = wanted.raise(:value(draft.node.exact), first_places(draft.node))
-    if draft.formula is some(:rounded(places, _)) {
+    if draft.formula is :rounded(places, _) {
       amount = draft.operands[0].node
       _ = wanted.raise(:value(amount.exact), places + places_before_rounding)
       wanted.in_full.add(amount.digest)
@@ -258,17 +278,15 @@ fn fitted(node: Node, wanted: Size) -> Size {
 
 // Returns numbers for a step that check by hand. Money's result may need more places than its cents
 // for that, or so as not to read "capped at $0.125 ≈ $0.13".
-fn search(draft: Draft, formula: Formula, wanted: Wanted) -> Working {
-  claim if draft.formula == formula and wanted.covers_rounding(draft) {
-    is_working_of(result, draft)
-  }
+fn search(draft: Draft, wanted: Wanted) -> Working {
+  claim if wanted.covers_rounding(draft) { is_working_of(result, draft) }
 
   claim if draft.node.measure.unit.is_money() { result.keeps_to_limit() }
 
   var answer_places = wanted.places_of(draft.node)
   loop {
-    found = add_digits(draft, formula, wanted, answer_places, holds_cents: true)
-      else add_digits(draft, formula, wanted, answer_places, holds_cents: false)
+    found = add_digits(draft, wanted, answer_places, holds_cents: true)
+      else add_digits(draft, wanted, answer_places, holds_cents: false)
         .map(working => trimmed(working, draft, wanted))
     if found is some(working) {
       if not draft.node.measure.unit.is_money() or working.keeps_to_limit() { return working }
@@ -282,14 +300,8 @@ fn search(draft: Draft, formula: Formula, wanted: Wanted) -> Working {
 // displayed operands close in on the true ones, and a true value that lies on a boundary of
 // rounding has a last digit, so it's eventually displayed exactly. But this may give up and return
 // none if money is displayed at a tie, as $0.125 is by $0.13, or is held to the places that it has.
-fn add_digits(
-  draft: Draft,
-  formula: Formula,
-  wanted: Wanted,
-  answer_places: Size,
-  holds_cents: Bool,
-) -> Working? {
-  claim if draft.formula == formula and shows_result(draft, answer_places) {
+fn add_digits(draft: Draft, wanted: Wanted, answer_places: Size, holds_cents: Bool) -> Working? {
+  claim if shows_result(draft, answer_places) {
     if result is some(found) { is_working_of(found, draft) }
   }
 
@@ -298,7 +310,8 @@ fn add_digits(
   loop {
     invariant shows_given(draft, places)
 
-    if Working.check(formula, values, places, draft.node.exact, answer_places) is some(working) {
+    if Working.check(draft.formula, values, places, draft.node.exact, answer_places)
+        is some(working) {
       return working
     }
 
@@ -309,7 +322,7 @@ fn add_digits(
       if holds_cents and wanted.is_in_cents(draft.operands[at].node) {
         is_any_held = true
       } else {
-        precisions[at] = precision(shown, formula)
+        precisions[at] = precision(shown, draft.formula)
       }
     }
 

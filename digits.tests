@@ -6,10 +6,10 @@ import ./showwork { Quantity, constant, from_int, input }
 import ./tests/helpers { over }
 
 fn workings(answers: [Quantity]) -> List<Working> {
-  choose_digits(outline(flatten(answers.map(answer => answer.node)))).filter_map(each => each)
+  choose_digits(outline(flatten(answers.map(answer => answer.node)))).steps
 }
 
-// Returns each step that isn't an input, as "operands: answer".
+// Returns each step as "operands: answer".
 fn numbers(answers: [Quantity]) -> List<Text> {
   workings(answers).map(working => {
     terms = working.figures.map(shown => Term { text: "{shown}" })

@@ -1,18 +1,19 @@
 // The worked explanation, as data and as plain text.
 
 import unicode
-import ./digits { choose_digits, is_working_of }
+import ./digits { Digits, choose_digits, is_figure_of, is_working_of }
 import ./figure { Figure }
 import ./formula { Term }
 import ./limit { Limit }
 import ./measure { Measure, has_percent_sign, is_rounded_text, shown_ratio, shows }
-import ./outline { Draft }
+import ./outline { Draft, InputDraft, Outline }
 import ./working { Working, rounding_is_exact }
 
 // A step only uses the inputs, and the steps before it.
 pub data Explanation { inputs: List<Input>, steps: List<Step> }
 
-// The sign goes between the name and the number. It's always =, since an input is shown exactly.
+// The sign goes between the name and the number. It's always =, since an input is shown exactly,
+// but the field has to stay, because callers read it to lay out an explanation themselves.
 pub data Input { name: Text, number: Text, sign: Sign = :equals }
 
 // The lines are the formula, the formula with its numbers, and the result. One that would repeat
@@ -26,37 +27,29 @@ pub table Sign  | symbol: Str {
   approximately | "≈"
 }
 
-internal fn write_out(drafts: [Draft]) -> Explanation {
-  claim result.states(drafts)
+internal fn write_out(outline: Outline) -> Explanation {
+  claim result.states(outline)
 
+  digits = choose_digits(outline)
   var inputs = List<Input>(), steps = List<Step>()
-  var results = List<Figure>()  // What each draft so far was displayed as.
-  for at, numbers in choose_digits(drafts) {
-    draft = drafts[at]
-    if numbers is some(working) {
-      results.push(working.answer_figure)
-      steps.push(write_step(draft, working, drafts, results))
-    } else {
-      results.push(given_figure(draft))
-      inputs.push(write_input(draft))
-    }
+  for at, input in outline.inputs { inputs.push(write_input(input, digits.inputs[at])) }
+  for at, draft in outline.steps {
+    steps.push(write_step(draft, digits.steps[at], outline, digits))
   }
 
   Explanation { inputs, steps }
 }
 
 // Whether each draft is written out, in order, with its name and its true value.
-spec fn Explanation.states(self, drafts: [Draft]) -> Bool {
-  given = drafts.filter(draft => draft.formula is none)
-  worked = drafts.filter(draft => draft.formula is not none)
-  @inputs.size == given.size
-    and @steps.size == worked.size
-    and (every at, input in @inputs { input.states(given[at]) })
-    and (every at, step in @steps { step.states(worked[at]) })
+spec fn Explanation.states(self, outline: Outline) -> Bool {
+  @inputs.size == outline.inputs.size
+    and @steps.size == outline.steps.size
+    and (every at, input in @inputs { input.states(outline.inputs[at]) })
+    and (every at, step in @steps { step.states(outline.steps[at]) })
 }
 
 // An input is exact, and has an equals sign.
-spec fn Input.states(self, draft: Draft) -> Bool {
+spec fn Input.states(self, draft: InputDraft) -> Bool {
   opaque
 
   @name == draft.name.text()
@@ -81,14 +74,14 @@ spec fn Step.states(self, draft: Draft) -> Bool {
 
 // A step that rounds ends in an equals sign, and has every place that it rounded to.
 spec fn Line.shows_any_rounding(self, draft: Draft) -> Bool {
-  some(:rounded(places, _)) = draft.formula else return true
+  :rounded(places, _) = draft.formula else return true
   @sign == :equals and measure.bare_places(@text) >= places
 }
 
 // A step for a limit has a note, which says that it applies just when the bound took the amount's
 // place.
 spec fn Step.says_which_side(self, draft: Draft) -> Bool {
-  some(:limited(limit)) = draft.formula else return true
+  :limited(limit) = draft.formula else return true
   values = draft.true_operands()
   values.size >= 2
     and @notes.first() is some(note)
@@ -102,17 +95,14 @@ spec fn says_it_applies(note: [u8], limit: Limit) -> Bool {
   }
 }
 
-fn write_input(draft: Draft) -> Input {
-  claim if draft.formula is none { result.states(draft) }
+fn write_input(draft: InputDraft, shown: Figure) -> Input {
+  proved require is_figure_of(shown, draft)
+  claim result.states(draft)
 
-  Input { name: "{draft.name}", number: draft.node.measure.write(given_figure(draft)) }
+  Input { name: "{draft.name}", number: draft.node.measure.write(shown) }
 }
 
-fn given_figure(draft: Draft) -> Figure {
-  Figure.of(draft.node.exact, draft.node.places.least(draft.node.measure))
-}
-
-fn write_step(draft: Draft, working: Working, drafts: [Draft], results: [Figure]) -> Step {
+fn write_step(draft: Draft, working: Working, outline: Outline, digits: Digits) -> Step {
   proved require is_working_of(working, draft)
   claim result.states(draft)
 
@@ -121,16 +111,17 @@ fn write_step(draft: Draft, working: Working, drafts: [Draft], results: [Figure]
     shown = working.figures[at]
     measure = operand.node.measure
     figures.push(Term { text: measure.write(shown), is_compound: measure.unit.is_compound() })
-    if operand.step is some(step) {
-      names.push(Term { text: "{drafts[step].name}" })
-      if shown != results[step] {
-        _ = notes.push_unique(
-          "This step needs more digits of {names[at].text} than are shown above."
-        )
-      }
-    } else {
-      names.push(figures[at])
+    name = match operand.source {
+      :constant => figures[at]
+      :input(input) => Term { text: "{outline.inputs[input].name}" }
+      :step(step) => Term { text: "{outline.steps[step].name}" }
     }
+
+    if operand.source is :step(step) and shown != digits.steps[step].answer_figure {
+      _ = notes.push_unique("This step needs more digits of {name.text} than are shown above.")
+    }
+
+    names.push(name)
   }
 
   if working.formula is :limited(limit) {

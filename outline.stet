@@ -13,82 +13,100 @@ import ./unit { Unit }
 // A formula with more numbers than this is hard to check by hand, so it's split.
 const max_numbers = 12
 
-// `step` is the position of the step that explains this operand. A constant has none.
-internal data Operand { node: Frozen<Node>, step: Size? }
+// An explanation whose digits are yet to be chosen.
+internal data Outline { inputs: List<InputDraft>, steps: List<Draft> }
 
-// A step whose digits are yet to be chosen. An input has no formula.
+internal type InputDraft {
+  pub readonly name: Name,
+  pub readonly node: Frozen<Node>,
+  pub readonly kept_places: Size,
+}
+  claim @node.kind == :input(@name)
+
+// Where a reader finds an operand. An input or a step is given by its position in the outline.
+internal type Source = constant | input(Size) | step(Size)
+
+internal data Operand { node: Frozen<Node>, source: Source }
+
+// One step of an outline.
 internal type Draft {
   pub readonly name: Name,
   pub readonly node: Frozen<Node>,
-  pub readonly formula: Formula?,
+  pub readonly formula: Formula,
   pub readonly operands: List<Operand>,
   pub readonly kept_places: Size,  // Its result was rounded to these, which changed nothing.
 }
   // The formula, worked out on its true operands, gives the quantity that the step is named for.
-  claim match @formula {
-    some(formula) => formula.comes_to(@true_operands(), @node.exact)
-    none => @node.kind is :input(_)
-  }
+  claim @formula.comes_to(@true_operands(), @node.exact)
   claim if @node.name() is some(given) { @name == given }
 
   // Worked out on its operands' units, it gives that quantity's unit.
-  claim if @formula is some(formula) {
-    formula.has_unit(@operands.map(operand => operand.node.measure.unit), @node.measure.unit)
-  }
+  claim @formula.has_unit(@operands.map(operand => operand.node.measure.unit), @node.measure.unit)
 
 internal spec fn Draft.true_operands(self) -> [Ratio] {
   @operands.map(operand => operand.node.exact.ratio())
 }
 
-internal fn outline(entries: [Entry]) -> List<Draft> {
+internal fn outline(entries: [Entry]) -> Outline {
   proved require are_linked(entries)
 
   // Every result is explained before it's used.
-  claim every at, draft in result { draft.only_uses_steps_in(result[..at]) }
+  claim every at, draft in result.steps { draft.only_uses(result.inputs, result.steps[..at]) }
 
-  // Each input and named result has one step.
-  claim result.filter_map(draft => draft.node.name())
-    == entries.filter_map(entry => entry.node.name())
+  // Each input and named result is listed once.
+  claim lists_names(result.inputs, result.steps, entries)
 
   uses = count_uses(entries)
   has_step = choose_steps(entries, uses)
-  var namer = Namer.new(entries, uses), drafts = List<Draft>(), positions = Map<Id, Size>()
+  var inputs = List<InputDraft>(), steps = List<Draft>()
+  var namer = Namer.new(entries, uses), sources = Map<Id, Source>()
   for id, entry in entries {
-    invariant every each, position in positions {
-      each < id and position < drafts.size and identical(drafts[position].node, entries[each].node)
+    invariant every each, source in sources {
+      each < id and source.leads_to(entries[each].node, inputs, steps)
     }
 
-    invariant every at, draft in drafts { draft.only_uses_steps_in(drafts[..at]) }
-    invariant drafts.filter_map(draft => draft.node.name())
-      == entries[..id].filter_map(each => each.node.name())
+    invariant every at, draft in steps { draft.only_uses(inputs, steps[..at]) }
+    invariant lists_names(inputs, steps, entries[..id])
 
-    if not has_step[id] { continue }
-    var used = List<Id>()
-    formula = formula_of(entry, entries, has_step, edit used)
-    operands = used.map(each => {
-      node = entries[each].node
-      step = if node.kind is :constant { none } else { positions[each] }
-      Operand { node, step }
-    })
-
-    prove operands.map(operand => operand.node.exact.ratio()) == values_of(used, entries)
-    prove operands.map(operand => operand.node.measure.unit) == units_of(used, entries)
-    name = entry.node.name() else namer.make_up(id)
-    positions[id] = drafts.size
-    kept_places = kept_places_of(entry, entries, has_step)
-    drafts.push(Draft { name, node: entry.node, formula, operands, kept_places })
+    if entry.node.kind is :input(name) {
+      sources[id] = :input(inputs.size)
+      inputs.push(InputDraft { name, node: entry.node, kept_places: entry.kept_places })
+    } else if has_step[id] {
+      name = entry.node.name() else namer.make_up(id)
+      draft = draft_of(entry, name, entries, has_step, sources)
+      sources[id] = :step(steps.size)
+      steps.push(draft)
+    }
   }
 
-  drafts
+  Outline { inputs, steps }
 }
 
-spec fn Draft.only_uses_steps_in(self, earlier: [Draft]) -> Bool {
-  every operand in @operands {
-    match operand.step {
-      some(step) => step < earlier.size and identical(earlier[step].node, operand.node)
-      none => operand.node.kind is :constant
-    }
+spec fn Draft.only_uses(self, inputs: [InputDraft], steps: [Draft]) -> Bool {
+  every operand in @operands { operand.source.leads_to(operand.node, inputs, steps) }
+}
+
+spec fn Source.leads_to(self, node: Frozen<Node>, inputs: [InputDraft], steps: [Draft]) -> Bool {
+  match self {
+    :constant => node.kind is :constant
+    :input(at) => at < inputs.size and identical(inputs[at].node, node)
+    :step(at) => at < steps.size and identical(steps[at].node, node)
   }
+}
+
+// Whether these have just the entries' inputs and named results, each in order.
+spec fn lists_names(inputs: [InputDraft], steps: [Draft], entries: [Entry]) -> Bool {
+  inputs.map(input => input.name) == entries.filter_map(entry => input_name(entry.node))
+    and steps.filter_map(draft => draft.node.name())
+      == entries.filter_map(entry => result_name(entry.node))
+}
+
+spec fn input_name(node: Node) -> Name? {
+  if node.kind is :input(_) { node.name() } else { none }
+}
+
+spec fn result_name(node: Node) -> Name? {
+  if node.kind is :input(_) { none } else { node.name() }
 }
 
 fn count_uses(entries: [Entry]) -> List<Int> {
@@ -108,7 +126,7 @@ fn choose_steps(entries: [Entry], uses: [Int]) -> List<Bool> {
   for id, entry in entries {
     for operand in entry.operands {
       kind = entries[operand].node.kind
-      if kind is :constant { continue }
+      if kind is :constant | :input(_) { continue }
       if uses[operand] > 1
           or not can_fold(kind, entry.node.kind)
           or fits_as_zero(entries[operand], entry) {
@@ -117,7 +135,7 @@ fn choose_steps(entries: [Entry], uses: [Int]) -> List<Bool> {
       }
     }
 
-    if entry.node.name() is not none { has_step[id] = true }
+    if entry.node.kind is :named(_) { has_step[id] = true }
     if entry.node.kind is :arithmetic(_) and entry.operands is [a, b] {
       while numbers[a] + numbers[b] > max_numbers {
         longer = if numbers[a] >= numbers[b] { a } else { b }
@@ -134,7 +152,7 @@ fn choose_steps(entries: [Entry], uses: [Int]) -> List<Bool> {
 
 spec fn gives_names_steps(entries: [Entry], has_step: [Bool]) -> Bool {
   has_step.size == entries.size
-    and every id, entry in entries { has_step[id] or entry.node.name() is none }
+    and every id, entry in entries { has_step[id] or result_name(entry.node) is none }
 }
 
 // Whether one operation can be written inside the formula of another that uses it.
@@ -153,7 +171,28 @@ fn fits_as_zero(inner: Entry, outer: Entry) -> Bool {
 }
 
 fn is_folded(id: Id, entries: [Entry], has_step: [Bool]) -> Bool {
-  not has_step[id] and entries[id].node.kind is not :constant
+  not has_step[id] and entries[id].node.kind is not :constant | :input(_)
+}
+
+// `sources` has the inputs and the steps that come before this one.
+fn draft_of(
+  entry: Entry,
+  take name: Name,
+  entries: [Entry],
+  has_step: [Bool],
+  sources: Map<Id, Source>,
+) -> Draft {
+  var used = List<Id>()
+  formula = formula_of(entry, entries, has_step, edit used)
+  operands = used.map(id => {
+    node = entries[id].node
+    Operand { node, source: if node.kind is :constant { :constant } else { sources[id] } }
+  })
+
+  prove operands.map(operand => operand.node.exact.ratio()) == values_of(used, entries)
+  prove operands.map(operand => operand.node.measure.unit) == units_of(used, entries)
+  kept_places = kept_places_of(entry, entries, has_step)
+  Draft { name, node: entry.node, formula, operands, kept_places }
 }
 
 // A step for a name or a percent is the only one to show the result that's folded into it.
@@ -170,21 +209,15 @@ fn kept_places_of(entry: Entry, entries: [Entry], has_step: [Bool]) -> Size {
 
 // Returns an entry's formula, and adds its operands to `used`.
 // allow(may-not-terminate): it only looks through a name and a percent.
-fn formula_of(entry: Entry, entries: [Entry], has_step: [Bool], edit used: List<Id>) -> Formula? {
+fn formula_of(entry: Entry, entries: [Entry], has_step: [Bool], edit used: List<Id>) -> Formula {
   proved require are_linked(entries), entry.is_linked(entries, entries.size)
-  proved require gives_names_steps(entries, has_step), used.is_empty()
-  claim match result {
-    some(formula) => formula.comes_to(values_of(used, entries), entry.node.exact)
-    none => entry.node.kind is :input(_)
-  }
-
-  claim if result is some(formula) {
-    formula.has_unit(units_of(used, entries), entry.node.measure.unit)
-  }
+  proved require used.is_empty()
+  claim result.comes_to(values_of(used, entries), entry.node.exact)
+  claim result.has_unit(units_of(used, entries), entry.node.measure.unit)
 
   match entry.node.kind {
-    :input(_) => none
-    :constant | :named(_) | :as_percent => {
+    :constant | :input(_) => panic("a constant or an input has no step, and is never folded")
+    :named(_) | :as_percent => {
       id = entry.operands[0]
       if is_folded(id, entries, has_step) {
         return formula_of(entries[id], entries, has_step, edit used)

@@ -2,16 +2,17 @@ import ./formula { Term }
 import ./graph { flatten }
 import ./showwork { Quantity, constant, from_int, input, product, sum }
 
-// Returns each step that isn't an input, as "name: formula".
+// Returns each step as "name: formula".
 fn formulas(answers: [Quantity]) -> List<Text> {
-  drafts = outline(flatten(answers.map(answer => answer.node)))
-  drafts.filter_map(draft => {
-    terms = draft.operands.map(operand => match operand.step {
-      some(step) => Term { text: "{drafts[step].name}" }
-      none => Term { text: "{operand.node.exact}" }
+  page = outline(flatten(answers.map(answer => answer.node)))
+  page.steps.map(draft => {
+    terms = draft.operands.map(operand => match operand.source {
+      :constant => Term { text: "{operand.node.exact}" }
+      :input(at) => Term { text: "{page.inputs[at].name}" }
+      :step(at) => Term { text: "{page.steps[at].name}" }
     })
 
-    "{draft.name}: {(try draft.formula).written_with(terms, draft.node.measure)}"
+    "{draft.name}: {draft.formula.written_with(terms, draft.node.measure)}"
   })
 }
 
