@@ -73,7 +73,7 @@ internal fn outline(entries: [Entry]) -> Outline {
       inputs.push(InputDraft { name, node: entry.node, kept_places: entry.kept_places })
     } else if has_step[id] {
       name = entry.node.name() else namer.make_up(id)
-      draft = draft_of(entry, name, entries, has_step, sources)
+      draft = draft_of(id, name, entries, has_step, sources)
       sources[id] = :step(steps.size)
       steps.push(draft)
     }
@@ -176,14 +176,15 @@ fn is_folded(id: Id, entries: [Entry], has_step: [Bool]) -> Bool {
 
 // `sources` has the inputs and the steps that come before this one.
 fn draft_of(
-  entry: Entry,
+  step: Id,
   take name: Name,
   entries: [Entry],
   has_step: [Bool],
   sources: Map<Id, Source>,
 ) -> Draft {
+  (innermost, kept_places) = look_through(step, entries, has_step)
   var used = List<Id>()
-  formula = formula_of(entry, entries, has_step, edit used)
+  formula = formula_of(entries[innermost], entries, has_step, edit used)
   operands = used.map(id => {
     node = entries[id].node
     Operand { node, source: if node.kind is :constant { :constant } else { sources[id] } }
@@ -191,24 +192,35 @@ fn draft_of(
 
   prove operands.map(operand => operand.node.exact.ratio()) == values_of(used, entries)
   prove operands.map(operand => operand.node.measure.unit) == units_of(used, entries)
-  kept_places = kept_places_of(entry, entries, has_step)
-  Draft { name, node: entry.node, formula, operands, kept_places }
+  Draft { name, node: entries[step].node, formula, operands, kept_places }
 }
 
-// A step for a name or a percent is the only one to show the result that's folded into it.
-// allow(may-not-terminate): it only looks through a name and a percent.
-fn kept_places_of(entry: Entry, entries: [Entry], has_step: [Bool]) -> Size {
-  if entry.node.kind is :named(_) | :as_percent
-      and entry.operands is [id]
-      and is_folded(id, entries, has_step) {
-    return max(entry.kept_places, kept_places_of(entries[id], entries, has_step))
+// A step for a name or a percent stands for all that's folded into it. This returns the innermost
+// entry, which has the step's formula, and the most places that any of them keeps.
+fn look_through(step: Id, entries: [Entry], has_step: [Bool]) -> (Id, Size) {
+  proved require are_linked(entries), step < entries.size
+  claim stands_for(result.0, step, entries)
+
+  var id = step, kept_places = entries[step].kept_places
+  while entries[id].node.kind is :named(_) | :as_percent
+      and is_folded(entries[id].operands[0], entries, has_step) {
+    invariant stands_for(id, step, entries)
+    decreases id
+
+    id = entries[id].operands[0]
+    kept_places = max(kept_places, entries[id].kept_places)
   }
 
-  entry.kept_places
+  (id, kept_places)
+}
+
+spec fn stands_for(inner: Id, outer: Id, entries: [Entry]) -> Bool {
+  inner <= outer < entries.size
+    and entries[inner].node.exact == entries[outer].node.exact
+    and entries[inner].node.measure.unit == entries[outer].node.measure.unit
 }
 
 // Returns an entry's formula, and adds its operands to `used`.
-// allow(may-not-terminate): it only looks through a name and a percent.
 fn formula_of(entry: Entry, entries: [Entry], has_step: [Bool], edit used: List<Id>) -> Formula {
   proved require are_linked(entries), entry.is_linked(entries, entries.size)
   proved require used.is_empty()
@@ -218,12 +230,7 @@ fn formula_of(entry: Entry, entries: [Entry], has_step: [Bool], edit used: List<
   match entry.node.kind {
     :constant | :input(_) => panic("a constant or an input has no step, and is never folded")
     :named(_) | :as_percent => {
-      id = entry.operands[0]
-      if is_folded(id, entries, has_step) {
-        return formula_of(entries[id], entries, has_step, edit used)
-      }
-
-      used.push(id)
+      used.extend(entry.operands)
       :arithmetic(:operand(0))
     }
     :arithmetic(operator) => :arithmetic(operation(operator, entry, entries, has_step, edit used))
