@@ -5,7 +5,7 @@ import ./formula { Formula }
 import ./fraction { Fraction }
 import ./node { Digest, Node }
 import ./outline { Draft, InputDraft, Outline }
-import ./places { cent_places }
+import ./places { Number, Roundings, cent_places, prints_in_cents }
 import ./working { Working }
 
 // An approximate number has at least this many significant digits, and this many places.
@@ -47,23 +47,21 @@ internal fn choose_digits(outline: Outline) -> Digits {
 fn input_figure(input: InputDraft) -> Figure {
   claim is_figure_of(result, input)
 
-  Figure.of(input.node.exact, input.node.places.least(input.node.measure))
+  Figure.of(input.number.node.exact, input.number.least_places)
 }
 
 internal spec fn is_figure_of(shown: Figure, input: InputDraft) -> Bool {
-  shown.is_rounding_of(input.node.exact, :half_up)
-    and shown.ratio().equals(input.node.exact.ratio())
+  shown.is_rounding_of(input.number.node.exact, :half_up)
+    and shown.ratio().equals(input.number.node.exact.ratio())
 }
 
 // More digits for one step can upset another that shows the same number, so that one is searched
 // again. This ends, since digits are only added: to an operand up to `max_carried_digits`, and to a
 // result until it's past a tie, or has as many places as its limit.
 fn settle(outline: Outline) -> Wanted {
-  claim every draft in outline.steps { result.covers_rounding(draft) }
-
   drafts = outline.steps
   var wanted = Wanted.at_first(outline), is_waiting = List.filled(drafts.size, true)
-  showing = steps_by_key(drafts, wanted)
+  showing = steps_by_key(drafts)
 
   // Needs mostly pass from a result back to its operands, so the last step goes first.
   var waiting = Deque.of(List.filled_by(drafts.size, at => drafts.size - 1 - at))
@@ -81,13 +79,11 @@ fn settle(outline: Outline) -> Wanted {
 }
 
 // Returns the positions of the steps that show each number, as their result or as an operand.
-fn steps_by_key(drafts: [Draft], wanted: Wanted) -> Map<Key, List<Size>> {
+fn steps_by_key(drafts: [Draft]) -> Map<Key, List<Size>> {
   var steps = Map<Key, List<Size>>()
   for at, draft in drafts {
-    steps.get_or_insert(wanted.key_of(draft.node), []).push(at)
-    for operand in draft.operands {
-      steps.get_or_insert(wanted.key_of(operand.node), []).push(at)
-    }
+    steps.get_or_insert(key_of(draft.number), []).push(at)
+    for operand in draft.operands { steps.get_or_insert(key_of(operand.number), []).push(at) }
   }
 
   steps
@@ -97,99 +93,60 @@ fn steps_by_key(drafts: [Draft], wanted: Wanted) -> Map<Key, List<Size>> {
 // that the program gave are exact, and a rounding has all its places.
 internal spec fn is_working_of(working: Working, draft: Draft) -> Bool {
   draft.formula == working.formula
-    and working.answer == draft.node.exact
-    and working.operands == draft.operands.map(operand => operand.node.exact)
-    and shows_result(draft, working.answer_figure.places)
+    and working.answer == draft.number.node.exact
+    and working.operands == draft.operands.map(operand => operand.number.node.exact)
+    and working.answer_figure.places >= draft.number.least_places
     and every at, operand in draft.operands {
-      not operand.node.is_given() or working.figures[at].ratio().equals(operand.node.exact.ratio())
+      not operand.number.node.is_given()
+        or working.figures[at].ratio().equals(operand.number.node.exact.ratio())
     }
-}
-
-spec fn shows_result(draft: Draft, places: Size) -> Bool {
-  places >= draft.formula.rounded_places()
-    and (not draft.node.is_given() or places >= draft.node.places.least(draft.node.measure))
 }
 
 spec fn shows_given(draft: Draft, places: [Size]) -> Bool {
   places.size == draft.operands.size and every at, operand in draft.operands {
-    not operand.node.is_given() or fits_in(operand.node.exact, places[at])
+    not operand.number.node.is_given() or fits_in(operand.number.node.exact, places[at])
   }
 }
 
 // Returns the figure for a number that no later step depends on.
-internal fn usual_figure(node: Node) -> Figure {
+internal fn usual_figure(node: Frozen<Node>) -> Figure {
   claim result.is_rounding_of(node.exact, :half_up)
-  claim if node.places.are_cents(node.measure) { result.places == 2 }
+  claim if prints_in_cents(node) { result.places == 2 }
   claim if node.measure.unit.has_cents() { result.places >= 2 }
   claim if node.is_given() { result.ratio().equals(node.exact.ratio()) }
 
-  places = if node.places.are_cents(node.measure) {
-    cent_places
-  } else {
-    fitted(node, first_places(node))
-  }
-
-  Figure.of(node.exact, places)
+  number = Number(node, Roundings())
+  if number.is_in_cents { return Figure.of(node.exact, number.least_places) }
+  Figure.of(node.exact, fitted(number, first_places(node)))
 }
 
 // Places go by value, so that a number looks the same under each of its names, and after a limit
 // that left it alone. But money that's shown to the cent only gets those that it needs itself.
 type Key = value(Fraction) | cents(Digest)
 
-// The places that each number needs. The amounts in `in_full` aren't cut to the cent, since they're
-// part of a rounding. The result of a step that rounds has all the places in `rounded_to`, even
-// those that are zeros.
-type Wanted {
-  places: Map<Key, Size> = Map(),
-  in_full: Set<Digest> = Set(),
-  rounded_to: Map<Digest, Size> = Map(),
-}
-
-spec fn Wanted.covers_rounding(self, draft: Draft) -> Bool {
-  @rounded_places(draft.node) >= draft.formula.rounded_places()
-}
-
-fn Wanted.rounded_places(self, node: Node) -> Size { @rounded_to.get(node.digest) else 0 }
+// The places that each number needs.
+type Wanted { places: Map<Key, Size> = Map() }
 
 fn Wanted.at_first(outline: Outline) -> Wanted {
-  claim every draft in outline.steps { result.covers_rounding(draft) }
-
   var wanted = Wanted {}
-  for input in outline.inputs {
-    _ = wanted.raise(:value(input.node.exact), first_places(input.node))
-    wanted.keep(input.node, input.kept_places)
-  }
-
+  for input in outline.inputs { wanted.add(input.number) }
   for draft in outline.steps {
-    _ = wanted.raise(:value(draft.node.exact), first_places(draft.node))
+    wanted.add(draft.number)
     if draft.formula is :rounded(places, _) {
-      amount = draft.operands[0].node
-      _ = wanted.raise(:value(amount.exact), places + places_before_rounding)
-      wanted.in_full.add(amount.digest)
-
-      // The result may only be the rounded amount by way of something trivial, as in a sum of one.
-      wanted.keep(draft.node, places)
-      wanted.rounded_to[draft.node.digest] = max(places, wanted.rounded_places(draft.node))
+      amount = draft.operands[0].number.node.exact
+      _ = wanted.raise(:value(amount), places + places_before_rounding)
     }
-
-    wanted.keep(draft.node, draft.kept_places)
   }
 
   wanted
 }
 
-// Asks for a number that was rounded to these places to be shown exactly.
-fn Wanted.keep(edit self, node: Node, places: Size) {
-  _ = @raise(:value(node.exact), places)
-  if places > cent_places { @in_full.add(node.digest) }
+fn Wanted.add(edit self, number: Number) {
+  _ = @raise(:value(number.node.exact), max(first_places(number.node), number.rounded_places))
 }
 
-fn Wanted.is_in_cents(self, node: Node) -> Bool {
-  node.places.are_cents(node.measure) and not @in_full.has(node.digest)
-}
-
-fn Wanted.key_of(self, node: Node) -> Key {
-  if @is_in_cents(node) { :cents(node.digest) } else { :value(node.exact) }
+fn key_of(number: Number) -> Key {
+  if number.is_in_cents { :cents(number.node.digest) } else { :value(number.node.exact) }
 }
 
 // Returns false if the number already had that many places.
@@ -208,44 +165,27 @@ fn Wanted.places_for(self, key: Key) -> Size {
 fn Wanted.carry_back(edit self, draft: Draft, working: Working) -> List<Key> {
   var raised = List<Key>()
   for at, shown in working.figures {
-    key = @key_of(draft.operands[at].node)
+    key = key_of(draft.operands[at].number)
     if shown.digit_count() <= max_carried_digits and @raise(key, shown.places) { raised.push(key) }
   }
 
   // Only money gains places in its own step.
-  if draft.node.measure.unit.is_money() {
-    key = @key_of(draft.node)
+  if draft.number.node.measure.unit.is_money() {
+    key = key_of(draft.number)
     if @raise(key, working.answer_figure.places) { raised.push(key) }
   }
 
   raised
 }
 
-fn Wanted.places_of(self, node: Node) -> Size { @fitted(node, @places_for(@key_of(node))) }
+fn Wanted.places_of(self, number: Number) -> Size { fitted(number, @places_for(key_of(number))) }
 
 fn Wanted.operand_places(self, draft: Draft) -> List<Size> {
   claim shows_given(draft, result)
 
   var places = List<Size>()
-  for operand in draft.operands { places.push(@places_of(operand.node)) }
+  for operand in draft.operands { places.push(@places_of(operand.number)) }
   places
-}
-
-fn Wanted.fitted(self, node: Node, places: Size) -> Size {
-  claim result >= @rounded_places(node)
-  claim if node.is_given() {
-    result >= node.places.least(node.measure) and fits_in(node.exact, result)
-  }
-
-  fewest = if @is_in_cents(node) { fitted_to_cents(node, places) } else { fitted(node, places) }
-  proof figure.fits_in_more(node.exact, fewest, max(fewest, @rounded_places(node)))
-  max(fewest, @rounded_places(node))
-}
-
-// Money that's shown to the cent gets no spare places, and no zeros after its cents.
-fn fitted_to_cents(node: Node, places: Size) -> Size {
-  shown = Figure.of(node.exact, places)
-  if shown.is_exactly(node.exact) { max(cent_places, shown.needed_places()) } else { places }
 }
 
 fn first_places(node: Node) -> Size {
@@ -262,34 +202,33 @@ fn first_places(node: Node) -> Size {
 
 // Returns the places that show a number exactly, if that takes few more than `wanted`, or fewer.
 // Otherwise it returns `wanted`.
-fn fitted(node: Node, wanted: Size) -> Size {
-  claim result >= node.places.least(node.measure)
-    and if node.is_given() { fits_in(node.exact, result) }
+fn fitted(number: Number, wanted: Size) -> Size {
+  claim result >= number.least_places
+  claim if number.node.is_given() { fits_in(number.node.exact, result) }
 
-  longer = Figure.of(node.exact, wanted + spare_places)
-  places = if longer.is_exactly(node.exact) { longer.needed_places() } else { wanted }
-  proof figure.fits_in_more(
-    node.exact,
-    node.places.least(node.measure),
-    max(node.places.least(node.measure), places),
-  )
-  max(node.places.least(node.measure), places)
+  value = number.node.exact
+  longer = Figure.of(value, wanted + if number.is_in_cents { 0 } else { spare_places })
+  places =
+    max(number.least_places, if longer.is_exactly(value) { longer.needed_places() } else { wanted })
+  proof figure.fits_in_more(value, number.least_places, places)
+  places
 }
 
 // Returns numbers for a step that check by hand. Money's result may need more places than its cents
 // for that, or so as not to read "capped at $0.125 ≈ $0.13".
 fn search(draft: Draft, wanted: Wanted) -> Working {
-  claim if wanted.covers_rounding(draft) { is_working_of(result, draft) }
+  claim is_working_of(result, draft)
+  claim if draft.number.node.measure.unit.is_money() { result.keeps_to_limit() }
 
-  claim if draft.node.measure.unit.is_money() { result.keeps_to_limit() }
-
-  var answer_places = wanted.places_of(draft.node)
+  var answer_places = wanted.places_of(draft.number)
   loop {
     found = add_digits(draft, wanted, answer_places, holds_cents: true)
       else add_digits(draft, wanted, answer_places, holds_cents: false)
         .map(working => trimmed(working, draft, wanted))
     if found is some(working) {
-      if not draft.node.measure.unit.is_money() or working.keeps_to_limit() { return working }
+      if not draft.number.node.measure.unit.is_money() or working.keeps_to_limit() {
+        return working
+      }
     }
 
     answer_places += 1
@@ -301,16 +240,16 @@ fn search(draft: Draft, wanted: Wanted) -> Working {
 // rounding has a last digit, so it's eventually displayed exactly. But this may give up and return
 // none if money is displayed at a tie, as $0.125 is by $0.13, or is held to the places that it has.
 fn add_digits(draft: Draft, wanted: Wanted, answer_places: Size, holds_cents: Bool) -> Working? {
-  claim if shows_result(draft, answer_places) {
+  claim if answer_places >= draft.number.least_places {
     if result is some(found) { is_working_of(found, draft) }
   }
 
-  values = draft.operands.map(operand => operand.node.exact)
+  values = draft.operands.map(operand => operand.number.node.exact)
   var places = wanted.operand_places(draft), added = 0
   loop {
     invariant shows_given(draft, places)
 
-    if Working.check(draft.formula, values, places, draft.node.exact, answer_places)
+    if Working.check(draft.formula, values, places, draft.number.node.exact, answer_places)
         is some(working) {
       return working
     }
@@ -319,7 +258,7 @@ fn add_digits(draft: Draft, wanted: Wanted, answer_places: Size, holds_cents: Bo
     for at, value in values {
       shown = Figure.of(value, places[at])
       if shown.is_exactly(value) { continue }
-      if holds_cents and wanted.is_in_cents(draft.operands[at].node) {
+      if holds_cents and draft.operands[at].number.is_in_cents {
         is_any_held = true
       } else {
         precisions[at] = precision(shown, draft.formula)
@@ -327,14 +266,14 @@ fn add_digits(draft: Draft, wanted: Wanted, answer_places: Size, holds_cents: Bo
     }
 
     is_spent = precisions.is_empty() or added >= max_tried_digits
-    if is_spent and (is_any_held or is_tie(draft.node.exact, answer_places)) { return none }
+    if is_spent and (is_any_held or is_tie(draft.number.node.exact, answer_places)) { return none }
 
     // The stride grows, for the rare step that needs thousands of digits.
     stride = 1 + added / 16
     goal = (precisions.values().min() else panic("a step with exact operands checks")) + stride
     for at, reached in precisions {
       if reached < goal {
-        places[at] = wanted.fitted(draft.operands[at].node, places[at] + goal - reached)
+        places[at] = fitted(draft.operands[at].number, places[at] + goal - reached)
       }
     }
 
@@ -359,8 +298,8 @@ fn trimmed(working: Working, draft: Draft, wanted: Wanted) -> Working {
     for at, operand in draft.operands {
       invariant if is_working_of(working, draft) { shows_given(draft, places) }
 
-      if operand.node.exact == amount and wanted.is_in_cents(operand.node) {
-        places[at] = wanted.places_of(operand.node)
+      if operand.number.node.exact == amount and operand.number.is_in_cents {
+        places[at] = wanted.places_of(operand.number)
       }
     }
 

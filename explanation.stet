@@ -54,9 +54,9 @@ spec fn Input.states(self, draft: InputDraft) -> Bool {
 
   @name == draft.name.text()
     and @sign == :equals
-    and is_rounded_text(@number, draft.node.exact)
-    and shown_ratio(@number).equals(draft.node.exact.ratio())
-    and has_percent_sign(@number) == draft.node.measure.is_percent
+    and is_rounded_text(@number, draft.number.node.exact)
+    and shown_ratio(@number).equals(draft.number.node.exact.ratio())
+    and has_percent_sign(@number) == draft.number.node.measure.is_percent
 }
 
 spec fn Step.states(self, draft: Draft) -> Bool {
@@ -64,10 +64,12 @@ spec fn Step.states(self, draft: Draft) -> Bool {
 
   last = @lines.last() else return false
   @name == draft.name.text()
-    and is_rounded_text(last.text, draft.node.exact)
-    and (last.sign == :approximately or shown_ratio(last.text).equals(draft.node.exact.ratio()))
-    and (not draft.node.is_given() or shown_ratio(last.text).equals(draft.node.exact.ratio()))
-    and has_percent_sign(last.text) == draft.node.measure.is_percent
+    and is_rounded_text(last.text, draft.number.node.exact)
+    and (last.sign == :approximately
+      or shown_ratio(last.text).equals(draft.number.node.exact.ratio()))
+    and (not draft.number.node.is_given()
+      or shown_ratio(last.text).equals(draft.number.node.exact.ratio()))
+    and has_percent_sign(last.text) == draft.number.node.measure.is_percent
     and @says_which_side(draft)
     and last.shows_any_rounding(draft)
 }
@@ -99,7 +101,7 @@ fn write_input(draft: InputDraft, shown: Figure) -> Input {
   proved require is_figure_of(shown, draft)
   claim result.states(draft)
 
-  Input { name: "{draft.name}", number: draft.node.measure.write(shown) }
+  Input { name: "{draft.name}", number: draft.number.node.measure.write(shown) }
 }
 
 fn write_step(draft: Draft, working: Working, outline: Outline, digits: Digits) -> Step {
@@ -109,7 +111,7 @@ fn write_step(draft: Draft, working: Working, outline: Outline, digits: Digits) 
   var names = List<Term>(), figures = List<Term>(), notes = List<Text>()
   for at, operand in draft.operands {
     shown = working.figures[at]
-    measure = operand.node.measure
+    measure = operand.number.node.measure
     figures.push(Term { text: measure.write(shown), is_compound: measure.unit.is_compound() })
     name = match operand.source {
       :constant => figures[at]
@@ -130,16 +132,12 @@ fn write_step(draft: Draft, working: Working, outline: Outline, digits: Digits) 
 
   proof {
     rounding_is_exact(working)
-    if draft.node.is_given() {
-      figure.exact_if_it_fits(
-        working.answer_figure,
-        working.answer,
-        draft.node.places.least(draft.node.measure),
-      )
+    if draft.number.node.is_given() {
+      figure.exact_if_it_fits(working.answer_figure, working.answer, draft.number.least_places)
     }
   }
 
-  lines = lines_of(working, names, figures, draft.node.measure)
+  lines = lines_of(working, names, figures, draft.number.node.measure)
   Step { name: "{draft.name}", lines, notes }
 }
 

@@ -4,13 +4,12 @@ import ./figure { Figure }
 import ./fraction
 import ./name { Name }
 import ./node { Digest, Node }
+import ./places { Roundings }
 
 // An entry's position in the list that `flatten` returns.
 internal type Id = Size
 
-// `kept_places` is the most that it was rounded to by a rounding that changed nothing, and so was
-// left out.
-internal data Entry { node: Frozen<Node>, operands: List<Id>, kept_places: Size = 0 }
+internal data Entry { node: Frozen<Node>, operands: List<Id>, roundings: Roundings = Roundings() }
 
 // Whether each of this entry's operands is one of the first `count` entries, and has the value and
 // the unit that the operation was given.
@@ -63,10 +62,9 @@ internal fn flatten(answers: [Frozen<Node>]) -> List<Entry> fails DuplicateName 
     entry = Entry { node, operands: node.operands.map(operand => id_of(operand, ids, entries)) }
     if entry.unchanged_operand(entries) is some(id) {
       ids[node.digest] = id
-      if node.kind is :rounded(places, _) {
-        entries[id].kept_places = max(places, entries[id].kept_places)
-      }
+      if node.kind is :rounded(places, _) { entries[id].roundings.add_folded(places) }
     } else {
+      if node.kind is :rounded(_, _) { entries[entry.operands[0]].roundings.add_shown() }
       ids[node.digest] = entries.size
       entries.push(entry)
     }

@@ -8,6 +8,7 @@ import ./fraction { Operator, Ratio }
 import ./graph { Entry, Id, are_linked }
 import ./name { Name }
 import ./node { Kind, Node }
+import ./places { Number, Roundings }
 import ./unit { Unit }
 
 // A formula with more numbers than this is hard to check by hand, so it's split.
@@ -16,35 +17,36 @@ const max_numbers = 12
 // An explanation whose digits are yet to be chosen.
 internal data Outline { inputs: List<InputDraft>, steps: List<Draft> }
 
-internal type InputDraft {
-  pub readonly name: Name,
-  pub readonly node: Frozen<Node>,
-  pub readonly kept_places: Size,
-}
-  claim @node.kind == :input(@name)
+internal type InputDraft { pub readonly name: Name, pub readonly number: Number }
+  claim @number.node.kind == :input(@name)
 
 // Where a reader finds an operand. An input or a step is given by its position in the outline.
 internal type Source = constant | input(Size) | step(Size)
 
-internal data Operand { node: Frozen<Node>, source: Source }
+internal data Operand { number: Number, source: Source }
 
 // One step of an outline.
 internal type Draft {
   pub readonly name: Name,
-  pub readonly node: Frozen<Node>,
+  pub readonly number: Number,
   pub readonly formula: Formula,
   pub readonly operands: List<Operand>,
-  pub readonly kept_places: Size,  // Its result was rounded to these, which changed nothing.
 }
   // The formula, worked out on its true operands, gives the quantity that the step is named for.
-  claim @formula.comes_to(@true_operands(), @node.exact)
-  claim if @node.name() is some(given) { @name == given }
+  claim @formula.comes_to(@true_operands(), @number.node.exact)
+  claim if @number.node.name() is some(given) { @name == given }
 
   // Worked out on its operands' units, it gives that quantity's unit.
-  claim @formula.has_unit(@operands.map(operand => operand.node.measure.unit), @node.measure.unit)
+  claim @formula.has_unit(
+    @operands.map(operand => operand.number.node.measure.unit),
+    @number.node.measure.unit,
+  )
+
+  // A step that rounds keeps every place that it rounded to.
+  claim @number.least_places >= @formula.rounded_places()
 
 internal spec fn Draft.true_operands(self) -> [Ratio] {
-  @operands.map(operand => operand.node.exact.ratio())
+  @operands.map(operand => operand.number.node.exact.ratio())
 }
 
 internal fn outline(entries: [Entry]) -> Outline {
@@ -59,22 +61,25 @@ internal fn outline(entries: [Entry]) -> Outline {
   uses = count_uses(entries)
   has_step = choose_steps(entries, uses)
   var inputs = List<InputDraft>(), steps = List<Draft>()
-  var namer = Namer.new(entries, uses), sources = Map<Id, Source>()
+  var namer = Namer.new(entries, uses), listed = Map<Id, Operand>()
   for id, entry in entries {
-    invariant every each, source in sources {
-      each < id and source.leads_to(entries[each].node, inputs, steps)
+    invariant every each, operand in listed {
+      each < id
+        and identical(operand.number.node, entries[each].node)
+        and operand.is_found_in(inputs, steps)
     }
 
     invariant every at, draft in steps { draft.only_uses(inputs, steps[..at]) }
     invariant lists_names(inputs, steps, entries[..id])
 
     if entry.node.kind is :input(name) {
-      sources[id] = :input(inputs.size)
-      inputs.push(InputDraft { name, node: entry.node, kept_places: entry.kept_places })
+      number = Number(entry.node, entry.roundings)
+      listed[id] = Operand { number, source: :input(inputs.size) }
+      inputs.push(InputDraft { name, number })
     } else if has_step[id] {
       name = entry.node.name() else namer.make_up(id)
-      draft = draft_of(id, name, entries, has_step, sources)
-      sources[id] = :step(steps.size)
+      draft = draft_of(id, name, entries, has_step, listed)
+      listed[id] = Operand { number: draft.number, source: :step(steps.size) }
       steps.push(draft)
     }
   }
@@ -83,21 +88,22 @@ internal fn outline(entries: [Entry]) -> Outline {
 }
 
 spec fn Draft.only_uses(self, inputs: [InputDraft], steps: [Draft]) -> Bool {
-  every operand in @operands { operand.source.leads_to(operand.node, inputs, steps) }
+  every operand in @operands { operand.is_found_in(inputs, steps) }
 }
 
-spec fn Source.leads_to(self, node: Frozen<Node>, inputs: [InputDraft], steps: [Draft]) -> Bool {
-  match self {
+spec fn Operand.is_found_in(self, inputs: [InputDraft], steps: [Draft]) -> Bool {
+  node = @number.node
+  match @source {
     :constant => node.kind is :constant
-    :input(at) => at < inputs.size and identical(inputs[at].node, node)
-    :step(at) => at < steps.size and identical(steps[at].node, node)
+    :input(at) => at < inputs.size and identical(inputs[at].number.node, node)
+    :step(at) => at < steps.size and identical(steps[at].number.node, node)
   }
 }
 
 // Whether these have just the entries' inputs and named results, each in order.
 spec fn lists_names(inputs: [InputDraft], steps: [Draft], entries: [Entry]) -> Bool {
   inputs.map(input => input.name) == entries.filter_map(entry => input_name(entry.node))
-    and steps.filter_map(draft => draft.node.name())
+    and steps.filter_map(draft => draft.number.node.name())
       == entries.filter_map(entry => result_name(entry.node))
 }
 
@@ -174,44 +180,49 @@ fn is_folded(id: Id, entries: [Entry], has_step: [Bool]) -> Bool {
   not has_step[id] and entries[id].node.kind is not :constant | :input(_)
 }
 
-// `sources` has the inputs and the steps that come before this one.
+// `listed` has the inputs and the steps that come before this one.
 fn draft_of(
   step: Id,
   take name: Name,
   entries: [Entry],
   has_step: [Bool],
-  sources: Map<Id, Source>,
+  listed: Map<Id, Operand>,
 ) -> Draft {
-  (innermost, kept_places) = look_through(step, entries, has_step)
+  (innermost, roundings) = look_through(step, entries, has_step)
   var used = List<Id>()
   formula = formula_of(entries[innermost], entries, has_step, edit used)
   operands = used.map(id => {
-    node = entries[id].node
-    Operand { node, source: if node.kind is :constant { :constant } else { sources[id] } }
+    entry = entries[id]
+    if entry.node.kind is :constant {
+      Operand { number: Number(entry.node, entry.roundings), source: :constant }
+    } else {
+      listed[id]
+    }
   })
 
-  prove operands.map(operand => operand.node.exact.ratio()) == values_of(used, entries)
-  prove operands.map(operand => operand.node.measure.unit) == units_of(used, entries)
-  Draft { name, node: entries[step].node, formula, operands, kept_places }
+  prove operands.map(operand => operand.number.node.exact.ratio()) == values_of(used, entries)
+  prove operands.map(operand => operand.number.node.measure.unit) == units_of(used, entries)
+  step_places = if formula is :rounded(places, _) { places } else { 0 }
+  Draft { name, number: Number(entries[step].node, roundings, step_places), formula, operands }
 }
 
 // A step for a name or a percent stands for all that's folded into it. This returns the innermost
-// entry, which has the step's formula, and the most places that any of them keeps.
-fn look_through(step: Id, entries: [Entry], has_step: [Bool]) -> (Id, Size) {
+// entry, which has the step's formula, and the roundings of them all.
+fn look_through(step: Id, entries: [Entry], has_step: [Bool]) -> (Id, Roundings) {
   proved require are_linked(entries), step < entries.size
   claim stands_for(result.0, step, entries)
 
-  var id = step, kept_places = entries[step].kept_places
+  var id = step, roundings = entries[step].roundings
   while entries[id].node.kind is :named(_) | :as_percent
       and is_folded(entries[id].operands[0], entries, has_step) {
     invariant stands_for(id, step, entries)
     decreases id
 
     id = entries[id].operands[0]
-    kept_places = max(kept_places, entries[id].kept_places)
+    roundings.add_all(entries[id].roundings)
   }
 
-  (id, kept_places)
+  (id, roundings)
 }
 
 spec fn stands_for(inner: Id, outer: Id, entries: [Entry]) -> Bool {

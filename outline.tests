@@ -7,12 +7,12 @@ fn formulas(answers: [Quantity]) -> List<Text> {
   page = outline(flatten(answers.map(answer => answer.node)))
   page.steps.map(draft => {
     terms = draft.operands.map(operand => match operand.source {
-      :constant => Term { text: "{operand.node.exact}" }
+      :constant => Term { text: "{operand.number.node.exact}" }
       :input(at) => Term { text: "{page.inputs[at].name}" }
       :step(at) => Term { text: "{page.steps[at].name}" }
     })
 
-    "{draft.name}: {draft.formula.written_with(terms, draft.node.measure)}"
+    "{draft.name}: {draft.formula.written_with(terms, draft.number.node.measure)}"
   })
 }
 

@@ -1,4 +1,6 @@
-// The places that a number must keep, whatever digits are then chosen for it.
+// The places that a number must keep, whatever digits are then chosen for it. They come from its
+// own history (`Places`), and from how an explanation goes on to round it (`Roundings`).
+// `Number.new` puts the two together, and the choice of digits goes by that.
 
 import ./figure { Figure, fits_in }
 import ./fraction { Fraction, Operator }
@@ -58,15 +60,76 @@ internal fn Places.of_limit(chosen: Node, other: Node, measure: Measure) -> Plac
   }
 }
 
-// Whether it's money that was worked out, and so is printed by itself to the cent.
-internal fn Places.are_cents(self, measure: Measure) -> Bool {
-  @given is none and not @is_finely_rounded and measure.unit.is_money()
+// Whether it's money that was worked out, and wasn't rounded to more than two places.
+internal spec fn prints_in_cents(node: Node) -> Bool {
+  node.measure.unit.is_money() and node.places.given is none and not node.places.is_finely_rounded
 }
 
 // Returns the places that it's filled out to with zeros. Money that was given drops the zeros that
 // it was written with, but not those that it was rounded to.
-internal fn Places.least(self, measure: Measure) -> Size {
+fn Places.filled(self, measure: Measure) -> Size {
   exact = @given else @written
   places = if @is_finely_rounded { max(exact, @written) } else { exact }
   if measure.unit.has_cents() { max(places, cent_places) } else { places }
+}
+
+// The roundings of one quantity that an explanation covers. Its own history can't tell of them,
+// since they came later.
+internal type Roundings {
+  folded_places: Size = 0,  // The most places of any that changed nothing, and so was left out.
+  is_any_shown: Bool = false,
+}
+
+internal fn Roundings.new() -> Roundings { Roundings {} }
+
+internal fn Roundings.add_folded(edit self, places: Size) {
+  @folded_places = max(@folded_places, places)
+}
+
+internal fn Roundings.add_shown(edit self) { @is_any_shown = true }
+
+internal fn Roundings.add_all(edit self, other: Roundings) {
+  @add_folded(other.folded_places)
+  if other.is_any_shown { @add_shown() }
+}
+
+// A quantity that's to be displayed, with all that it must keep there.
+internal type Number {
+  pub readonly node: Frozen<Node>,
+  pub readonly least_places: Size,    // It has these even if they're zeros.
+  pub readonly rounded_places: Size,  // It has these unless they're zeros at its end.
+  pub readonly is_in_cents: Bool,     // It's cut to two places, unless a step needs more.
+}
+  // What the program gave is exact, and has its zeros.
+  claim if @node.is_given() {
+    @least_places >= @node.places.filled(@node.measure) and fits_in(@node.exact, @least_places)
+  }
+
+// `step_places` is what the number's own step rounds to, if it has a step that rounds.
+internal fn Number.new(
+  take node: Frozen<Node>,
+  roundings: Roundings,
+  step_places: Size = 0,
+) -> Number {
+  // A rounding that was folded keeps a number exact, but adds no zeros. So $1,234.57 × 8.25% is
+  // $101.852025, and not $101.85, whether it's then rounded to six places or to eight.
+  rounded_places = max(step_places, roundings.folded_places)
+
+  // Two places would hide what was given, what it was rounded to, or what it's rounded from.
+  needs_more = node.places.given is not none
+    or node.places.is_finely_rounded
+    or rounded_places > cent_places
+    or roundings.is_any_shown
+  is_in_cents = not needs_more and node.measure.unit.is_money()
+  least_places = if is_in_cents {
+    cent_places
+  } else {
+    max(step_places, node.places.filled(node.measure))
+  }
+
+  proof if node.is_given() {
+    figure.fits_in_more(node.exact, node.places.given else node.places.written, least_places)
+  }
+
+  Number { node, least_places, rounded_places, is_in_cents }
 }

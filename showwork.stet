@@ -16,7 +16,7 @@ import ./measure { Measure, is_rounded_text, read_number, shown_ratio }
 import ./name { Name }
 import ./node { Kind, Node, is_common, record }
 import ./outline { outline }
-import ./places { Places }
+import ./places { Places, prints_in_cents }
 
 pub type Fraction = fraction.Fraction
 pub type Explanation = explanation.Explanation
@@ -75,7 +75,7 @@ spec fn Quantity.is_printed_as(self, text: [u8]) -> Bool {
   places = measure.bare_places(number)
   is_rounded_text(number, @node.exact)
     and is_marked != shown_ratio(number).equals(@ratio())
-    and (places == 2 or not @node.places.are_cents(@node.measure))
+    and (places == 2 or not prints_in_cents(@node))
     and (places >= 2 or not @node.measure.unit.has_cents())
 }
 
