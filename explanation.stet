@@ -1,12 +1,13 @@
 // The worked explanation, as data and as plain text.
 
 import unicode
-import ./digits { Digits, choose_digits, is_figure_of, is_working_of }
 import ./figure { Figure }
 import ./formula { Term }
 import ./limit { Limit }
 import ./measure { Measure, has_percent_sign, is_rounded_text, shown_ratio, shows }
 import ./outline { Draft, InputDraft, Outline }
+import ./page_digits { Digits, choose_digits, is_figure_of }
+import ./step_digits { is_working_of }
 import ./working { Working, rounding_is_exact }
 
 // A step only uses the inputs, and the steps before it.

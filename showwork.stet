@@ -6,7 +6,6 @@ pub module
 part proofs/showwork
 
 import big { Integer }
-import ./digits { usual_figure }
 import ./explanation { write_out }
 import ./figure { Figure, is_plain_decimal }
 import ./fraction { Operator, Ratio }
@@ -17,6 +16,7 @@ import ./name { Name }
 import ./node { Kind, Node, is_common, record }
 import ./outline { outline }
 import ./places { Places, prints_in_cents }
+import ./usual_digits { usual_figure }
 
 pub type Fraction = fraction.Fraction
 pub type Explanation = explanation.Explanation
