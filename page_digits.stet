@@ -6,7 +6,7 @@ import ./fraction { Fraction }
 import ./node { Digest }
 import ./outline { Draft, InputDraft, Outline }
 import ./places { Number, cent_places }
-import ./step_digits { is_working_of, search, shows_given }
+import ./step_digits { Start, is_working_of, search }
 import ./usual_digits { snap_to_exact, usual_places }
 import ./working { Working }
 
@@ -30,7 +30,7 @@ internal fn choose_digits(outline: Outline) -> Digits {
   wanted = settle(outline)
   Digits {
     inputs: outline.inputs.map(input_figure),
-    steps: outline.steps.map(draft => search(draft, wanted)),
+    steps: outline.steps.map(draft => search(draft, wanted.start_of(draft))),
   }
 }
 
@@ -58,7 +58,8 @@ fn settle(outline: Outline) -> Wanted {
   var waiting = Deque.of(List.filled_by(drafts.size, at => drafts.size - 1 - at))
   while waiting.pop_front() is some(at) {
     is_waiting[at] = false
-    for key in wanted.carry_back(drafts[at], search(drafts[at], wanted)) {
+    working = search(drafts[at], wanted.start_of(drafts[at]))
+    for key in wanted.carry_back(drafts[at], working) {
       for upset in showing[key] {
         if not is_waiting[upset] { waiting.push_back(upset) }
         is_waiting[upset] = true
@@ -85,7 +86,7 @@ fn steps_by_key(drafts: [Draft]) -> Map<Key, List<Size>> {
 type Key = value(Fraction) | cents(Digest)
 
 // The places that each number needs.
-internal type Wanted { places: Map<Key, Size> = Map() }
+type Wanted { places: Map<Key, Size> = Map() }
 
 fn Wanted.at_first(outline: Outline) -> Wanted {
   var wanted = Wanted {}
@@ -130,7 +131,7 @@ fn Wanted.carry_back(edit self, draft: Draft, working: Working) -> List<Key> {
   }
 
   // Only money gains places in its own step.
-  if draft.number.node.measure.unit.is_money() {
+  if draft.number.is_money() {
     key = key_of(draft.number)
     if @raise(key, working.answer_figure.places) { raised.push(key) }
   }
@@ -138,14 +139,15 @@ fn Wanted.carry_back(edit self, draft: Draft, working: Working) -> List<Key> {
   raised
 }
 
-internal fn Wanted.shown_places(self, number: Number) -> Size {
+fn Wanted.shown_places(self, number: Number) -> Size {
   snap_to_exact(number, @most_asked(key_of(number)))
 }
 
-internal fn Wanted.operand_places(self, draft: Draft) -> List<Size> {
-  claim shows_given(draft, result)
+fn Wanted.start_of(self, draft: Draft) -> Start {
+  claim result.suits(draft)
 
-  var places = List<Size>()
-  for operand in draft.operands { places.push(@shown_places(operand.number)) }
-  places
+  Start {
+    operand_places: draft.operands.map(operand => @shown_places(operand.number)),
+    answer_places: @shown_places(draft.number),
+  }
 }

@@ -133,3 +133,5 @@ internal fn Number.new(
 
   Number { node, least_places, rounded_places, is_in_cents }
 }
+
+internal fn Number.is_money(self) -> Bool { @node.measure.unit.is_money() }
