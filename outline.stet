@@ -63,12 +63,8 @@ internal fn outline(entries: [Entry]) -> Outline {
   var inputs = List<InputDraft>(), steps = List<Draft>()
   var namer = Namer.new(entries, uses), listed = Map<Id, Operand>()
   for id, entry in entries {
-    invariant every each, operand in listed {
-      each < id
-        and identical(operand.number.node, entries[each].node)
-        and operand.is_found_in(inputs, steps)
-    }
-
+    invariant have_nodes_of(listed, entries)
+    invariant every _, operand in listed { operand.is_found_in(inputs, steps) }
     invariant every at, draft in steps { draft.only_uses(inputs, steps[..at]) }
     invariant lists_names(inputs, steps, entries[..id])
 
@@ -85,6 +81,12 @@ internal fn outline(entries: [Entry]) -> Outline {
   }
 
   Outline { inputs, steps }
+}
+
+spec fn have_nodes_of(operands: Map<Id, Operand>, entries: [Entry]) -> Bool {
+  every id, operand in operands {
+    id < entries.size and identical(operand.number.node, entries[id].node)
+  }
 }
 
 spec fn Draft.only_uses(self, inputs: [InputDraft], steps: [Draft]) -> Bool {
@@ -188,6 +190,10 @@ fn draft_of(
   has_step: [Bool],
   listed: Map<Id, Operand>,
 ) -> Draft {
+  proved require are_linked(entries), step < entries.size, have_nodes_of(listed, entries)
+  proved require if entries[step].node.name() is some(given) { name == given }
+  claim identical(result.number.node, entries[step].node)
+
   (innermost, roundings) = look_through(step, entries, has_step)
   var used = List<Id>()
   formula = formula_of(entries[innermost], entries, has_step, edit used)

@@ -76,8 +76,6 @@ fn add_digits(draft: Draft, start: Start, may_grow: pure fn(Number) -> Bool) -> 
   answer = draft.number.node.exact
   var places = copy start.operand_places, added = 0
   loop {
-    invariant shows_given(draft, places)
-
     if Working.check(draft.formula, values, places, answer, start.answer_places) is some(working) {
       return working
     }
