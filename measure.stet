@@ -110,7 +110,8 @@ fn as_money(decimal: Str, money_sign: Str) -> Text {
   "{sign}{money_sign}{grouped}{rest}"
 }
 
-// This is `with_commas`, with a claim that it leaves the digits alone.
+// This does what the standard library's `Str.with_commas` does, with a claim that it leaves the
+// digits alone.
 fn in_thousands(digits: Str) -> Text {
   proved require every c in digits.bytes { c.is_digit() }
   claim is_head(result, digits)

@@ -1,6 +1,7 @@
 // The names of quantities, which often come from data, such as a list of products.
 
 import unicode
+import ./accent { is_accent }
 
 internal type Name { text: Text }
 
@@ -44,6 +45,5 @@ pub Name is Shown {
 // accent, which could hide that a name starts with a digit.
 fn is_plain(c: Char) -> Bool {
   if unicode.is_default_ignorable(c) { return false }
-  is_accent = unicode.category(c) is :nonspacing_mark | :spacing_mark
-  unicode.is_letter(c) or unicode.is_digit(c) or is_accent or c is ' ' | '_' | '.' | '\'' | '’'
+  unicode.is_letter(c) or unicode.is_digit(c) or is_accent(c) or c is ' ' | '_' | '.' | '\'' | '’'
 }

@@ -2,6 +2,7 @@
 
 import big { Integer }
 import unicode
+import ./accent { is_accent }
 
 internal const money_signs: List<Text> = ["$", "€", "£", "¥"]
 
@@ -154,8 +155,7 @@ fn Part.read(text: Str) -> Part? {
 // Some letters are invisible, and would make a unit that a reader can't see.
 fn is_word(text: Str) -> Bool {
   text.chars.first() is some(first) and unicode.is_letter(first) and text.chars.all(c => {
-    is_accent = unicode.category(c) is :nonspacing_mark | :spacing_mark
-    (unicode.is_letter(c) or is_accent) and not unicode.is_default_ignorable(c)
+    (unicode.is_letter(c) or is_accent(c)) and not unicode.is_default_ignorable(c)
   })
 }
 
