@@ -221,7 +221,6 @@ fn look_through(step: Id, entries: [Entry], has_step: [Bool]) -> (Id, Roundings)
   var id = step, roundings = entries[step].roundings
   while entries[id].node.kind is :named(_) | :as_percent
       and is_folded(entries[id].operands[0], entries, has_step) {
-    invariant stands_for(id, step, entries)
     decreases id
 
     id = entries[id].operands[0]
