@@ -21,7 +21,7 @@ These are the ones that neither SPEC.md nor README.md gives.
 - A formula has at most 12 numbers. A longer one is split into steps, such as running totals.
 - When an amount equals its cap or minimum, the step says that the limit changes nothing.
 - Asking for a percent adds no words to a step, whose result is just shown as one. A constant that's asked for as a percent is still a constant.
-- A plain zero may be an input or a result, and takes the other side's unit or percent sign. If it was worked out, it then gets its own step, so that no line reads `$5 + 3 - 3`. Terms that cancel don't make one inside a list, so `3`, `-3`, `$5` has no sum in any order.
+- A plain zero may be an input or a result, and takes the other side's unit or percent sign. If it was worked out, it then gets its own step, so that no line reads `$5 + 3 - 3`. A list with unlike terms has no sum even if some of them cancel to zero, as in `3`, `-3`, `$5`.
 
 ### Names
 - An answer with no name is called "answer", or "answer 1" and so on if there are several. If the program used that name too, explaining fails.
